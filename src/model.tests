@@ -54,3 +54,24 @@ pub fn cells_in_order<n>(bounds: Bounds<n>, order: [Sweep; n]) -> List<[Int; n]>
 pub fn moved<n>(cell: [Int; n], offset: [Int; n]) -> [Int; n] {
   arrays.filled_by<n, Int>(axis => cell[axis] + offset[axis])
 }
+
+// The most turns that any value has to wait for a reader, or none if a cell would read one that
+// isn't written yet.
+pub fn longest_wait<n>(bounds: Bounds<n>, order: [Sweep; n], offsets: [[Int; n]]) -> Int? {
+  cells = cells_in_order(bounds, order)
+  var longest = 0
+  for turn, cell in cells {
+    for offset in offsets {
+      source = cells.find(moved(cell, offset)) else continue
+      if source >= turn { return none }
+      longest = max(longest, turn - source)
+    }
+  }
+
+  longest
+}
+
+// The same for the best order, or none if no order works.
+pub fn least_wait<n>(bounds: Bounds<n>, offsets: [[Int; n]]) -> Int? {
+  all_orders<n>().filter_map(order => longest_wait(bounds, order, offsets)).min()
+}
