@@ -4,5 +4,11 @@
 pub module
 
 import ./src/bounds
+import ./src/layout
+import ./src/plan
 
 pub type Bounds<n> = bounds.Bounds<n>
+pub type Direction = layout.Direction
+pub type Sweep = layout.Sweep
+pub type Plan<n> = plan.Plan<n>
+pub type PlanError<n> = plan.PlanError<n>

@@ -2,6 +2,7 @@
 // none of the package's functions.
 
 import arrays
+import random
 import ./bounds { Bounds }
 import ./layout { Direction, Sweep }
 
@@ -74,4 +75,28 @@ pub fn longest_wait<n>(bounds: Bounds<n>, order: [Sweep; n], offsets: [[Int; n]]
 // The same for the best order, or none if no order works.
 pub fn least_wait<n>(bounds: Bounds<n>, offsets: [[Int; n]]) -> Int? {
   all_orders<n>().filter_map(order => longest_wait(bounds, order, offsets)).min()
+}
+
+pub data Shape<n> { bounds: Bounds<n>, offsets: List<[Int; n]> }
+
+// A small table with up to five offsets. Some of those clash, and some are too long to have a
+// reader.
+pub fn random_shape<n>(edit rng: random.Rng, max_extent: Int) -> Shape<n> {
+  var low = [0; n], high = [0; n], offsets = List<[Int; n]>()
+  for axis in 0..n {
+    low[axis] = rng.below(7) - 3
+    high[axis] = low[axis] + rng.below(max_extent)
+  }
+
+  for _ in 0..rng.below(6) {
+    var offset = [0; n]
+    for axis in 0..n {
+      reach = if rng.below(8) == 0 { max_extent } else { high[axis] - low[axis] }
+      offset[axis] = rng.below(2 * reach + 1) - reach
+    }
+
+    offsets.push(offset)
+  }
+
+  Shape { bounds: Bounds { low, high }, offsets }
 }

@@ -1,0 +1,57 @@
+// Works out how a table will be folded, without making one.
+
+import ./bounds { Bounds }
+import ./conflict { find_conflict }
+import ./layout { Layout, Sweep }
+import ./search { best_layout }
+
+pub type PlanError<n> =
+  // No axis order and directions can satisfy these offsets together.
+  | no_order(List<[Int; n]>)
+  // An Int can't count the cells.
+  | too_many_cells
+
+PlanError<n> is Shown {
+  fn text(self) -> Text {
+    match self {
+      :no_order(offsets) => "no axis order and directions can satisfy the offsets {offsets}"
+      :too_many_cells => "the table has more than {Int.max_value()} cells"
+    }
+  }
+}
+
+pub type Plan<n> {
+  internal readonly layout: Layout<n>,
+
+  // How many of the latest values stay in memory.
+  pub readonly ring_size: Int,
+}
+
+// Each cell may read the cells at these offsets from itself.
+pub fn Plan.new<n>(bounds: Bounds<n>, offsets: [[Int; n]]) -> Plan<n> fails PlanError<n> {
+  reads = offsets.filter(offset => bounds.fits(offset))
+  conflict = find_conflict(reads)
+  if not conflict.is_empty() { fail :no_order(conflict) }
+
+  layout = best_layout(bounds, reads) else fail :too_many_cells
+
+  // A value's slot can go to its last reader, which has read it by the time that it's written. So
+  // the ring needs no spare slot.
+  var ring_size = 1
+  for offset in reads {
+    lag = layout.lag(offset)
+    if lag < 1 {
+      panic("the search chose an order that reads a cell before it's written")
+    }
+
+    ring_size = max(ring_size, lag)
+  }
+
+  Plan { layout, ring_size }
+}
+
+// The nested loops that the cells are written in, from the outermost to the innermost.
+pub fn Plan.order<n>(self) -> [Sweep; n] { @layout.order }
+
+// How many cells the whole table has.
+pub fn Plan.cell_count<n>(self) -> Int { @layout.cell_count }

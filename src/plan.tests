@@ -1,0 +1,87 @@
+import random
+import ./model { Shape, down, least_wait, longest_wait, random_shape, up }
+
+const wide = Bounds { low: [1, 1], high: [10, 1000] }
+
+test "the long axis goes outside, so that the ring spans the short one" {
+  plan = Plan.new(wide, [[-1, 0], [0, -1], [-1, -1]])
+  expect plan.order() == [up(1), up(0)] and plan.ring_size == 11 and plan.cell_count() == 10_000
+}
+
+test "an axis that's read both ways has to go inside, even if it's long" {
+  plan = Plan.new(wide, [[1, -1], [1, 1]])
+  expect plan.order() == [down(0), up(1)] and plan.ring_size == 1001
+}
+
+test "a free direction is chosen to shorten the ring" {
+  plan = Plan.new(Bounds { low: [1, 1], high: [1000, 10] }, [[-1, -3]])
+  expect plan.order() == [up(0), down(1)] and plan.ring_size == 7
+}
+
+test "an axis that isn't read along costs nothing" {
+  plan = Plan.new(wide, [[0, -1], [0, -2]])
+  expect plan.order() == [up(0), up(1)] and plan.ring_size == 2
+}
+
+test "with no offsets, only the latest value stays" {
+  plan = Plan.new(wide, [])
+  expect plan.order() == [up(0), up(1)] and plan.ring_size == 1
+}
+
+test "a refusal names the offsets that clash" {
+  expect Plan.new(wide, [[-1, 0], [0, 1], [0, -1]]) fails :no_order([[0, 1], [0, -1]])
+  expect Plan.new(wide, [[0, 0]]) fails :no_order([[0, 0]])
+  expect "{PlanError<1>.no_order([[1], [-1]])}"
+    == "no axis order and directions can satisfy the offsets [[1], [-1]]"
+}
+
+test "an offset that's too long to have a reader is ignored" {
+  plan = Plan.new(wide, [[-1, 0], [10, 0], [0, -1000], [Int.min_value(), Int.max_value()]])
+  expect plan.ring_size == 1
+}
+
+test "only a table that an Int can't count is too large" {
+  plan = Plan.new(Bounds { low: [1], high: [Int.max_value()] }, [[Int.max_value() - 1]])
+  expect plan.ring_size == Int.max_value() - 1
+  expect Plan.new(Bounds { low: [1, 1], high: [1 << 32, 1 << 31] }, []) fails :too_many_cells
+  expect Plan.new(Bounds { low: [Int.min_value()], high: [0] }, [[-1]]) fails :too_many_cells
+}
+
+test "twenty axes are planned without trying every order" {
+  var high = [1; 20], offsets = List<[Int; 20]>()
+  high[13] = 99
+  for axis in 0..20 {
+    var offset = [0; 20]
+    offset[axis] = 1
+    offsets.push(offset)
+  }
+
+  plan = Plan.new(Bounds { low: [0; 20], high }, offsets)
+  expect plan.order()[0] == down(13) and plan.ring_size == 1 << 19
+}
+
+fn expect_best_plan<n>(shape: Shape<n>) {
+  best = least_wait(shape.bounds, shape.offsets)
+  plan = Plan.new(shape.bounds, shape.offsets) catch e {
+    expect best is none
+    expect e is :no_order(conflict)
+      and conflict.all(offset => shape.offsets.has(offset))
+      and least_wait(shape.bounds, conflict) is none
+    return
+  }
+
+  expect longest_wait(shape.bounds, plan.order(), shape.offsets) == best
+  expect best is some(wait) and plan.ring_size == max(wait, 1)
+}
+
+test "a plan is refused only if no order works, and otherwise has the least ring" (seed: u64) {
+  var rng = random.new(seed)
+  expect_best_plan(random_shape<1>(edit rng, 9))
+  expect_best_plan(random_shape<2>(edit rng, 6))
+  expect_best_plan(random_shape<3>(edit rng, 4))
+}
+
+test "the same holds with four axes" {
+  var rng = random.new(each(u64(0), 1, 2, 3, 4, 5, 6, 7))
+  expect_best_plan(random_shape<4>(edit rng, 3))
+}

@@ -1,0 +1,70 @@
+// Looks for the order in which values wait least for their readers. A plan checks the order that
+// it's given, so a mistake here can't make a table unsafe.
+
+import ./bounds { Bounds }
+import ./layout { Layout, Sweep }
+
+// Six axes have 46,080 orders, and each further axis has at least 14 times as many. So in a table
+// with more axes than this, the outer ones are chosen by a rule of thumb.
+const max_searched_axes = 6
+
+// The offsets have to fit the bounds, and have no conflict. Returns none if an Int can't count the
+// cells. If several orders tie, this prefers lower axes on the outside, and ascending sweeps.
+internal fn best_layout<n>(bounds: Bounds<n>, offsets: [[Int; n]]) -> Layout<n>? {
+  best_completion(bounds, offsets, [])
+}
+
+// The best layout whose order begins with `outer`.
+fn best_completion<n>(bounds: Bounds<n>, offsets: [[Int; n]], outer: [Sweep]) -> Layout<n>? {
+  decreases n - outer.size
+
+  if outer.size == n {
+    var order = [Sweep { axis: 0, direction: :ascending }; n]
+    order.copy_from(outer)
+    return Layout.of(bounds, order)
+  }
+
+  var choices = next_sweeps(offsets, outer)
+  if n - outer.size > max_searched_axes {
+    choices.sort_by(sweep => share_read(bounds, offsets, sweep.axis))
+    choices.truncate(1)
+  }
+
+  var layouts = List<Layout<n>>()
+  for sweep in choices {
+    layouts.push(try best_completion(bounds, offsets, outer + [sweep]))
+  }
+
+  layouts.min_by(layout => longest_lag(layout, offsets))
+    else panic("offsets with no conflict always leave a sweep to choose")
+}
+
+// The sweeps that can go just inside `outer`.
+fn next_sweeps<n>(offsets: [[Int; n]], outer: [Sweep]) -> List<Sweep> {
+  undecided = offsets.filter(offset => outer.all(sweep => offset[sweep.axis] == 0))
+  var sweeps = List<Sweep>()
+  for axis in 0..n {
+    if outer.any(sweep => sweep.axis == axis) { continue }
+    if undecided.all(offset => offset[axis] <= 0) {
+      sweeps.push(Sweep { axis, direction: :ascending })
+    }
+
+    // Direction makes no difference on an axis that no offset moves along.
+    if undecided.all(offset => offset[axis] >= 0) and offsets.any(offset => offset[axis] != 0) {
+      sweeps.push(Sweep { axis, direction: :descending })
+    }
+  }
+
+  sweeps
+}
+
+// Roughly how much of the table stays in memory if this axis is the outermost.
+fn share_read<n>(bounds: Bounds<n>, offsets: [[Int; n]], axis: Size) -> F64 {
+  reach =
+    offsets.map(offset => F64(offset[axis]).abs()).max_by(distance => distance) else return 0.0
+  reach / F64(bounds.extent(axis))
+}
+
+fn longest_lag<n>(layout: Layout<n>, offsets: [[Int; n]]) -> Int {
+  offsets.map(offset => layout.lag(offset)).max() else 0
+}
