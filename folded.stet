@@ -1,12 +1,20 @@
 // A table for step-by-step calculations that works out, from the offsets each cell reads, how
 // little of itself has to stay in memory.
+//
+// Cells are written once each, in an order that the table picks, and are read by their full
+// coordinates. Only the latest ones are stored, in a ring that's just long enough for every cell to
+// read the cells at its offsets.
 
 pub module
 
 import ./src/bounds
 import ./src/layout
 import ./src/plan
+import ./src/store
 
+pub type Table<T: Owned, n> = store.Table<T, n>
+pub type ReadError<n> = store.ReadError<n>
+pub type WriteError<n> = store.WriteError<n>
 pub type Bounds<n> = bounds.Bounds<n>
 pub type Direction = layout.Direction
 pub type Sweep = layout.Sweep

@@ -1,0 +1,123 @@
+import random
+import ./src/model { Shape, cells_in_order, moved, random_shape }
+
+fn fibonacci_table(last: Int) -> Table<Int, 1> {
+  Table.new(Bounds { low: [0], high: [last] }, [[-1], [-2]])
+}
+
+fn fibonacci(numbers: Table<Int, 1>, cell: [Int; 1]) -> Int {
+  [i] = cell
+  if i < 2 { i } else { numbers.get([i - 1]) + numbers.get([i - 2]) }
+}
+
+test "Fibonacci numbers need two slots" {
+  var numbers = fibonacci_table(90)
+  numbers.fill(fibonacci)
+  expect numbers.get([90]) == 2_880_067_194_370_816_120
+  expect numbers.stored_count() == 2 and numbers.next_cell is none
+}
+
+test "a read says why it has no value" {
+  var numbers = fibonacci_table(9)
+  expect numbers.get([0]) fails :unwritten([0])
+  for i in 0..3 { numbers.set([i], 10 * i) }
+  expect numbers.get([1]) == 10 and numbers.get([2]) == 20
+  expect numbers.get([0]) fails :forgotten([0])
+  expect numbers.get([3]) fails :unwritten([3])
+  expect numbers.get([-1]) fails :outside([-1])
+  expect numbers.get([10]) fails :outside([10])
+}
+
+test "a write out of turn is refused, and changes nothing" {
+  var numbers = fibonacci_table(9)
+  numbers.set([0], 7)
+  expect numbers.set([0], 8) fails :already_written([0])
+  expect numbers.set([2], 8) fails :too_early([2])
+  expect numbers.set([10], 8) fails :outside([10])
+  expect numbers.get([0]) == 7 and numbers.next_cell == [1] and numbers.stored_count() == 1
+}
+
+test "each error names its cell" {
+  expect "{ReadError<2>.outside([1, 2])}" == "can't read [1, 2], which is outside the table"
+  expect "{ReadError<1>.unwritten([1])}" == "can't read [1], which hasn't been written yet"
+  expect "{ReadError<1>.forgotten([1])}" == "can't read [1], which has been forgotten"
+  expect "{WriteError<2>.outside([1, 2])}" == "can't write [1, 2], which is outside the table"
+  expect "{WriteError<1>.already_written([1])}" == "can't write [1], which has been written already"
+  expect "{WriteError<1>.too_early([1])}"
+    == "can't write [1] until the cells before it have been written"
+}
+
+test "a fill that reads too far back stops there, and can be resumed" {
+  var numbers = fibonacci_table(10)
+  expect numbers.fill((done, [i]) => if i < 3 {
+    min(i, 1)
+  } else {
+    done.get([i - 3])
+  }) fails :forgotten([0])
+
+  expect numbers.next_cell == [3]
+  numbers.fill(fibonacci)
+  expect numbers.get([10]) == 55
+}
+
+test "an empty table is finished from the start" {
+  var numbers = fibonacci_table(-1)
+  numbers.fill((_, _) => panic("there's no cell to compute"))
+  expect numbers.next_cell is none and numbers.stored_count() == 0
+  expect numbers.get([0]) fails :outside([0])
+  expect numbers.set([0], 1) fails :outside([0])
+}
+
+unique type Token { number: Int }
+
+test "values needn't be copyable" {
+  var tokens = Table<Token, 1>.new(Bounds { low: [0], high: [5] }, [[1]])
+  tokens.fill((done, [i]) => Token {
+    number: if i == 5 { 0 } else { done.get([i + 1]).number + 1 },
+  })
+
+  expect tokens.get([0]).number == 5
+}
+
+// Each cell holds its own name, so no cell's value can pass for another's. Every cell is read and
+// written at every turn.
+fn expect_safe_table<n>(shape: Shape<n>) {
+  var names = Table<Text, n>.new(shape.bounds, shape.offsets) catch :no_order(_) { return }
+  cells = cells_in_order(shape.bounds, names.plan.order())
+  for turn in 0..=cells.size {
+    for at, cell in cells {
+      if at >= turn {
+        expect names.get(cell) fails :unwritten(named) and named == cell
+      } else if at >= turn - names.plan.ring_size {
+        expect names.get(cell) == "{cell}"
+      } else {
+        expect names.get(cell) fails :forgotten(named) and named == cell
+      }
+
+      if at < turn { expect names.set(cell, "again") fails :already_written(_) }
+      if at > turn { expect names.set(cell, "early") fails :too_early(_) }
+    }
+
+    expect names.stored_count() == min(turn, names.plan.ring_size)
+    expect names.next_cell == cells.get(turn)
+    reader = cells.get(turn) else break
+    for offset in shape.offsets {
+      source = moved(reader, offset)
+      if cells.has(source) {
+        expect names.get(source) == "{source}"
+      } else {
+        expect names.get(source) fails :outside(_)
+      }
+    }
+
+    names.set(reader, "{reader}")
+  }
+}
+
+test "at every turn, each read gives its own cell's value or the right error" (seed: u64) {
+  var rng = random.new(seed)
+  expect_safe_table(random_shape<1>(edit rng, 12))
+  expect_safe_table(random_shape<2>(edit rng, 6))
+  expect_safe_table(random_shape<3>(edit rng, 4))
+  expect_safe_table(random_shape<5>(edit rng, 2))
+}

@@ -1,0 +1,84 @@
+// The table itself, which stores the latest cells in a ring.
+
+import ./bounds { Bounds }
+import ./plan { Plan, PlanError }
+import ./ring { Ring }
+
+// Why a cell can't be read.
+pub type ReadError<n> = outside([Int; n]) | unwritten([Int; n]) | forgotten([Int; n])
+
+ReadError<n> is Shown {
+  fn text(self) -> Text {
+    match self {
+      :outside(cell) => "can't read {cell}, which is outside the table"
+      :unwritten(cell) => "can't read {cell}, which hasn't been written yet"
+      :forgotten(cell) => "can't read {cell}, which has been forgotten"
+    }
+  }
+}
+
+// Why a cell can't be written.
+pub type WriteError<n> = outside([Int; n]) | already_written([Int; n]) | too_early([Int; n])
+
+WriteError<n> is Shown {
+  fn text(self) -> Text {
+    match self {
+      :outside(cell) => "can't write {cell}, which is outside the table"
+      :already_written(cell) => "can't write {cell}, which has been written already"
+      :too_early(cell) => "can't write {cell} until the cells before it have been written"
+    }
+  }
+}
+
+// A table of T with n axes.
+pub type Table<T: Owned, n> {
+  pub readonly plan: Plan<n>,
+
+  // The cell whose turn it is, or none once they've all been written.
+  pub readonly next_cell: [Int; n]?,
+
+  ring: Ring<T>,
+}
+
+// Each cell may read the cells at these offsets from itself. So `[-1, 0]` lets the cell `[i, j]`
+// read `[i - 1, j]`.
+pub fn Table.new<T: Owned, n>(bounds: Bounds<n>, offsets: [[Int; n]]) -> Table<T, n>
+    fails PlanError<n> {
+  chosen = Plan.new(bounds, offsets)
+  Table { plan: chosen, next_cell: chosen.layout.first_cell(), ring: Ring.new(chosen.ring_size) }
+}
+
+// Returns the value that was written to a cell. Any cell that's still in memory can be read, but
+// only those at the next cell's offsets are sure to be.
+pub inline fn Table.get<T: Owned, n>(self, cell: [Int; n]) -> read T fails ReadError<n> {
+  position = @plan.layout.position(cell) else fail :outside(cell)
+  if @ring.get(position) is some(value) { return value }
+  if position >= @ring.pushed { fail :unwritten(cell) }
+  fail :forgotten(cell)
+}
+
+// Writes the cell whose turn it is. Any other is refused, since its slot may still be needed.
+pub fn Table.set<T: Owned, n>(edit self, cell: [Int; n], take value: T) fails WriteError<n> {
+  if @next_cell != cell {
+    position = @plan.layout.position(cell) else fail :outside(cell)
+    if position < @ring.pushed { fail :already_written(cell) }
+    fail :too_early(cell)
+  }
+
+  @write_next(cell, value)
+}
+
+// Writes each remaining cell in turn, with the value that `compute` returns for it. If that fails,
+// the cell stays unwritten and a later call starts from there.
+pub fn Table.fill<T: Owned, n, E>(edit self, compute: fn(Table<T, n>, [Int; n]) -> T fails E)
+    fails E {
+  while @next_cell is some(cell) { @write_next(cell, compute(self, cell)) }
+}
+
+// How many values are in memory now.
+pub fn Table.stored_count<T: Owned, n>(self) -> Int { @ring.size() }
+
+inline fn Table.write_next<T: Owned, n>(edit self, cell: [Int; n], take value: T) {
+  _ = @ring.push(value)
+  @next_cell = @plan.layout.cell_after(cell)
+}
