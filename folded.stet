@@ -3,7 +3,7 @@
 //
 // Cells are written once each, in an order that the table picks, and are read by their full
 // coordinates. Only the latest ones are stored, in a ring that's just long enough for every cell to
-// read the cells at its offsets.
+// read the cells at its offsets. Any rows or cells that are wanted at the end are kept as well.
 
 pub module
 
@@ -11,11 +11,14 @@ import ./src/bounds
 import ./src/layout
 import ./src/plan
 import ./src/store
+import ./src/wanted
 
 pub type Table<T: Owned, n> = store.Table<T, n>
 pub type ReadError<n> = store.ReadError<n>
 pub type WriteError<n> = store.WriteError<n>
 pub type Bounds<n> = bounds.Bounds<n>
+pub type Wanted<n> = wanted.Wanted<n>
+pub type WantedError<n> = wanted.WantedError<n>
 pub type Direction = layout.Direction
 pub type Sweep = layout.Sweep
 pub type Plan<n> = plan.Plan<n>

@@ -1,5 +1,5 @@
 import random
-import ./src/model { Shape, cells_in_order, moved, random_shape }
+import ./src/model { Shape, cells_in_order, is_wanted, moved, random_shape, random_wanted }
 
 fn fibonacci_table(last: Int) -> Table<Int, 1> {
   Table.new(Bounds { low: [0], high: [last] }, [[-1], [-2]])
@@ -68,27 +68,72 @@ test "an empty table is finished from the start" {
   expect numbers.set([0], 1) fails :outside([0])
 }
 
+const square = Bounds { low: [0, 0], high: [9, 9] }
+
+fn filled_square(wanted: [Wanted<2>]) -> Table<Int, 2> {
+  var numbers = Table<Int, 2>.new(square, [[0, -1]], wanted)
+  numbers.fill((_, [i, j]) => 10 * i + j)
+  numbers
+}
+
+test "a wanted row, column and cell outlast the ring" {
+  numbers = filled_square([:row(2), :block(Bounds { low: [0, 7], high: [9, 7] }), :cell([0, 0])])
+  at = each(0..10)
+  expect numbers.get([2, at]) == 20 + at and numbers.get([at, 7]) == 10 * at + 7
+  expect numbers.get([0, 0]) == 0
+  expect numbers.get([0, 1]) fails :forgotten(_)
+}
+
+test "a wanted cell is stored once, even if it's asked for twice or is still in the ring" {
+  expect filled_square([:row(9), :row(9), :cell([9, 0])]).stored_count() == 10
+}
+
+test "wanting a cell outside the table is refused" {
+  expect filled_square([:row(0), :row(10)]) fails :not_in_table(:row(10))
+  expect filled_square([:cell([0, -1])]) fails :not_in_table(:cell([0, -1]))
+  block = each(Bounds { low: [-1, 0], high: [3, 3] }, Bounds { low: [5, 5], high: [5, 10] })
+  expect filled_square([:block(block)]) fails :not_in_table(_)
+  expect "{WantedError<2>.not_in_table(:row(10))}" == "the wanted row 10 is outside the table"
+}
+
+test "an empty block or row asks for nothing" {
+  expect filled_square([:block(Bounds { low: [20, 0], high: [19, 0] })]).stored_count() == 1
+  expect Table<Int, 2>.new(Bounds { low: [0, 0], high: [3, -1] }, [], [:row(3)]) succeeds
+}
+
+test "a wanted row may reach the ends of Int" {
+  (least, most) = (Int.min_value(), Int.max_value())
+  bounds = Bounds { low: [least, most - 2], high: [least + 2, most] }
+  var numbers = Table<Int, 2>.new(bounds, [[0, 1]], [:row(least)])
+  numbers.fill((_, [_, j]) => j)
+  column = most - each(0..3)
+  expect numbers.get([least, column]) == column
+}
+
 unique type Token { number: Int }
 
 test "values needn't be copyable" {
-  var tokens = Table<Token, 1>.new(Bounds { low: [0], high: [5] }, [[1]])
+  var tokens = Table<Token, 1>.new(Bounds { low: [0], high: [5] }, [[1]], [:cell([4])])
   tokens.fill((done, [i]) => Token {
     number: if i == 5 { 0 } else { done.get([i + 1]).number + 1 },
   })
 
-  expect tokens.get([0]).number == 5
+  expect tokens.get([0]).number == 5 and tokens.get([4]).number == 1
 }
 
 // Each cell holds its own name, so no cell's value can pass for another's. Every cell is read and
 // written at every turn.
-fn expect_safe_table<n>(shape: Shape<n>) {
-  var names = Table<Text, n>.new(shape.bounds, shape.offsets) catch :no_order(_) { return }
+fn expect_safe_table<n>(shape: Shape<n>, edit rng: random.Rng) {
+  wanted = random_wanted(edit rng, shape.bounds)
+  var names = Table<Text, n>.new(shape.bounds, shape.offsets, wanted) catch :no_order(_) { return }
   cells = cells_in_order(shape.bounds, names.plan.order())
   for turn in 0..=cells.size {
+    var readable = 0
     for at, cell in cells {
       if at >= turn {
         expect names.get(cell) fails :unwritten(named) and named == cell
-      } else if at >= turn - names.plan.ring_size {
+      } else if at >= turn - names.plan.ring_size or is_wanted(wanted, cell) {
+        readable += 1
         expect names.get(cell) == "{cell}"
       } else {
         expect names.get(cell) fails :forgotten(named) and named == cell
@@ -98,7 +143,7 @@ fn expect_safe_table<n>(shape: Shape<n>) {
       if at > turn { expect names.set(cell, "early") fails :too_early(_) }
     }
 
-    expect names.stored_count() == min(turn, names.plan.ring_size)
+    expect names.stored_count() == readable
     expect names.next_cell == cells.get(turn)
     reader = cells.get(turn) else break
     for offset in shape.offsets {
@@ -116,8 +161,8 @@ fn expect_safe_table<n>(shape: Shape<n>) {
 
 test "at every turn, each read gives its own cell's value or the right error" (seed: u64) {
   var rng = random.new(seed)
-  expect_safe_table(random_shape<1>(edit rng, 12))
-  expect_safe_table(random_shape<2>(edit rng, 6))
-  expect_safe_table(random_shape<3>(edit rng, 4))
-  expect_safe_table(random_shape<5>(edit rng, 2))
+  expect_safe_table(random_shape<1>(edit rng, 12), edit rng)
+  expect_safe_table(random_shape<2>(edit rng, 6), edit rng)
+  expect_safe_table(random_shape<3>(edit rng, 4), edit rng)
+  expect_safe_table(random_shape<5>(edit rng, 2), edit rng)
 }

@@ -50,6 +50,25 @@ internal inline fn Layout.position<n>(self, cell: [Int; n]) -> Int? {
   position
 }
 
+// The positions of all the cells in a block, in no particular order.
+internal fn Layout.positions_in<n>(self, block: Bounds<n>) -> List<Int> {
+  require @bounds.has(block.low), @bounds.has(block.high)
+
+  var positions: List<Int> = [0]
+  for axis in 0..n {
+    var extended = List<Int>()
+    for at in block.low[axis]..=block.high[axis] {
+      for position in positions {
+        extended.push(position + (at - @start[axis]) * @strides[axis])
+      }
+    }
+
+    positions = extended
+  }
+
+  positions
+}
+
 // How many turns before its reader the cell at this offset is written. That's the same for every
 // reader.
 internal fn Layout.lag<n>(self, offset: [Int; n]) -> Int {

@@ -5,6 +5,7 @@ import arrays
 import random
 import ./bounds { Bounds }
 import ./layout { Direction, Sweep }
+import ./wanted { Wanted }
 
 pub fn up(axis: Size) -> Sweep { Sweep { axis, direction: :ascending } }
 pub fn down(axis: Size) -> Sweep { Sweep { axis, direction: :descending } }
@@ -99,4 +100,36 @@ pub fn random_shape<n>(edit rng: random.Rng, max_extent: Int) -> Shape<n> {
   }
 
   Shape { bounds: Bounds { low, high }, offsets }
+}
+
+// Up to three rows, cells and blocks inside the bounds. They may overlap, and a block may be empty.
+pub fn random_wanted<n>(edit rng: random.Rng, bounds: Bounds<n>) -> List<Wanted<n>> {
+  var wanted = List<Wanted<n>>()
+  for _ in 0..rng.below(4) {
+    low = random_cell(edit rng, bounds)
+    wanted.push(match rng.below(3) {
+      0 => :cell(low)
+      1 => :row(low[0])
+      else => :block(Bounds { low, high: random_cell(edit rng, bounds) })
+    })
+  }
+
+  wanted
+}
+
+fn random_cell<n>(edit rng: random.Rng, bounds: Bounds<n>) -> [Int; n] {
+  var cell = bounds.low
+  for axis in 0..n {
+    cell[axis] += rng.below(bounds.high[axis] - bounds.low[axis] + 1)
+  }
+
+  cell
+}
+
+pub fn is_wanted<n>(wanted: [Wanted<n>], cell: [Int; n]) -> Bool {
+  wanted.any(part => match part {
+    :cell(named) => cell == named
+    :row(row) => cell[0] == row
+    :block(block) => every axis in 0..n { block.low[axis] <= cell[axis] <= block.high[axis] }
+  })
 }

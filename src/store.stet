@@ -1,8 +1,10 @@
-// The table itself, which stores the latest cells in a ring.
+// The table itself, which stores the latest cells in a ring, and older wanted ones in an archive.
 
+import ./archive { Archive }
 import ./bounds { Bounds }
 import ./plan { Plan, PlanError }
 import ./ring { Ring }
+import ./wanted { Wanted, WantedError, wanted_positions }
 
 // Why a cell can't be read.
 pub type ReadError<n> = outside([Int; n]) | unwritten([Int; n]) | forgotten([Int; n])
@@ -38,23 +40,30 @@ pub type Table<T: Owned, n> {
   pub readonly next_cell: [Int; n]?,
 
   ring: Ring<T>,
+  archive: Archive<T>,
 }
 
 // Each cell may read the cells at these offsets from itself. So `[-1, 0]` lets the cell `[i, j]`
-// read `[i - 1, j]`.
-pub fn Table.new<T: Owned, n>(bounds: Bounds<n>, offsets: [[Int; n]]) -> Table<T, n>
-    fails PlanError<n> {
-  chosen = Plan.new(bounds, offsets)
-  Table { plan: chosen, next_cell: chosen.layout.first_cell(), ring: Ring.new(chosen.ring_size) }
+// read `[i - 1, j]`. The wanted cells are never forgotten.
+pub fn Table.new<T: Owned, n>(
+  bounds: Bounds<n>,
+  offsets: [[Int; n]],
+  wanted: [Wanted<n>] = [],
+) -> Table<T, n> fails PlanError<n> | WantedError<n> {
+  require n > 0
+
+  plan = Plan.new(bounds, offsets)
+  archive = Archive<T>.new(wanted_positions(plan.layout, wanted))
+  Table { plan, next_cell: plan.layout.first_cell(), ring: Ring.new(plan.ring_size), archive }
 }
 
 // Returns the value that was written to a cell. Any cell that's still in memory can be read, but
-// only those at the next cell's offsets are sure to be.
+// only wanted cells and those at the next cell's offsets are sure to be.
 pub inline fn Table.get<T: Owned, n>(self, cell: [Int; n]) -> read T fails ReadError<n> {
   position = @plan.layout.position(cell) else fail :outside(cell)
   if @ring.get(position) is some(value) { return value }
   if position >= @ring.pushed { fail :unwritten(cell) }
-  fail :forgotten(cell)
+  @archive.get(position) else fail :forgotten(cell)
 }
 
 // Writes the cell whose turn it is. Any other is refused, since its slot may still be needed.
@@ -76,9 +85,10 @@ pub fn Table.fill<T: Owned, n, E>(edit self, compute: fn(Table<T, n>, [Int; n]) 
 }
 
 // How many values are in memory now.
-pub fn Table.stored_count<T: Owned, n>(self) -> Int { @ring.size() }
+pub fn Table.stored_count<T: Owned, n>(self) -> Int { @ring.size() + @archive.size() }
 
 inline fn Table.write_next<T: Owned, n>(edit self, cell: [Int; n], take value: T) {
-  _ = @ring.push(value)
+  oldest = @ring.pushed - @ring.capacity
+  if take @ring.push(value) is some(dropped) { @archive.offer(oldest, dropped) }
   @next_cell = @plan.layout.cell_after(cell)
 }

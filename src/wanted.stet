@@ -1,0 +1,56 @@
+// The cells that a caller wants to read at the end.
+
+import ./bounds { Bounds }
+import ./layout { Layout }
+
+pub type Wanted<n> =
+  | cell([Int; n])
+  // All the cells whose first coordinate is this.
+  | row(Int)
+  // Any rectangle of cells, such as a column.
+  | block(Bounds<n>)
+
+// A table is refused for this, since the mistake would otherwise only show once it had been filled.
+pub type WantedError<n> = | not_in_table(Wanted<n>)
+
+WantedError<n> is Shown {
+  fn text(self) -> Text {
+    :not_in_table(wanted) = self
+    match wanted {
+      :cell(cell) => "the wanted cell {cell} is outside the table"
+      :row(row) => "the wanted row {row} is outside the table"
+      :block(block) => "the wanted block from {block.low} to {block.high} reaches outside the table"
+    }
+  }
+}
+
+// The positions of all the wanted cells, in no particular order and perhaps with repeats.
+internal fn wanted_positions<n>(layout: Layout<n>, wanted: [Wanted<n>]) -> List<Int>
+    fails WantedError<n> {
+  var positions = List<Int>()
+  for part in wanted {
+    block = part.as_block(layout.bounds)
+    if block.is_empty() { continue }
+    if not layout.bounds.has(block.low) or not layout.bounds.has(block.high) {
+      fail :not_in_table(part)
+    }
+
+    positions.append(layout.positions_in(block))
+  }
+
+  positions
+}
+
+fn Wanted.as_block<n>(self, bounds: Bounds<n>) -> Bounds<n> {
+  require n > 0
+
+  match self {
+    :cell(cell) => Bounds { low: cell, high: cell }
+    :row(row) => {
+      var block = bounds
+      (block.low[0], block.high[0]) = (row, row)
+      block
+    }
+    :block(block) => block
+  }
+}
