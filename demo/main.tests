@@ -1,0 +1,20 @@
+import system { FakeLog, FakeStdout }
+
+test "the demo prints its three answers, and how little each table stored" {
+  var stdout = FakeStdout.new()
+  code = with Console = edit stdout, Log = FakeLog.new() { main() }
+  expect code == 0
+  expect stdout.out.utf8_lossy() == """
+    table is 6 edits from forgettable
+      went by axis 1 ascending, then axis 0 ascending
+      stored 7 of 72 cells
+    the longest palindrome hidden in characteristically has 7 letters
+      went by axis 0 descending, then axis 1 ascending
+      stored 19 of 324 cells
+    row 4 of Pascal's triangle is [1, 4, 6, 4, 1]
+      went by axis 0 ascending, then axis 1 descending
+      stored 10 of 305 cells
+      can't read [5, 2], which has been forgotten
+
+    """
+}
