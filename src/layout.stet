@@ -95,13 +95,19 @@ internal inline fn Layout.cell_after<n>(self, cell: [Int; n]) -> [Int; n]? {
       :descending => (@bounds.low[axis], -1)
     }
 
-    if next[axis] != end {
-      next[axis] += step
-      return next
-    }
-
-    next[axis] = @start[axis]
+    if cell[axis] != end { return with_coordinate(next, axis, cell[axis] + step) }
+    next = with_coordinate(next, axis, @start[axis])
   }
 
   none
+}
+
+// A plain `cell[axis] = at` would keep the cell out of registers, and stall each read that follows.
+inline fn with_coordinate<n>(cell: [Int; n], axis: Size, at: Int) -> [Int; n] {
+  var changed = cell
+  for other in 0..n {
+    changed[other] = if other == axis { at } else { cell[other] }
+  }
+
+  changed
 }
