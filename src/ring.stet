@@ -11,9 +11,13 @@ internal type Ring<T: Owned> {
   // The slot just after the newest value's. Keeping it saves a division in each read.
   head: Size,
 }
+  // It holds the latest values, up to its capacity.
+  claim @capacity >= 1 and @slots.size == min(@pushed, @capacity)
+  claim @head <= @slots.size and (@head == @slots.size or @slots.size == @capacity)
 
 internal fn Ring.new(capacity: Int) -> Ring<T> {
   require capacity >= 1
+  claim result.capacity == capacity and result.pushed == 0
 
   // A list that grew by itself could take twice the memory.
   var slots = List<T>()
@@ -26,6 +30,8 @@ internal fn Ring.size(self) -> Size { @slots.size }
 
 // Returns none if the value has been dropped, or hasn't been pushed yet.
 internal inline fn Ring.get(self, position: Int) -> read T? {
+  claim (result is not none) == @holds(position)
+
   if position >= @pushed or position < @pushed - @slots.size { return none }
 
   slot = @head - (@pushed - position)
@@ -34,6 +40,15 @@ internal inline fn Ring.get(self, position: Int) -> read T? {
 
 // Returns the oldest value, if that has to make room.
 internal inline fn Ring.push(edit self, take value: T) -> T? {
+  claim @pushed == old @pushed + 1 and @capacity == old @capacity
+  claim identical(@get(old @pushed), some(old value))
+  claim identical(result, (old self).get(old @pushed - @capacity))
+
+  // The others stay as they were.
+  claim every position in @pushed - @capacity..@pushed - 1 {
+    identical(@get(position), (old self).get(position))
+  }
+
   @pushed += 1
   if @slots.size < @capacity {
     @slots.push(value)
@@ -44,4 +59,8 @@ internal inline fn Ring.push(edit self, take value: T) -> T? {
   slot = if @head == @slots.size { 0 } else { @head }
   @head = slot + 1
   replace(edit @slots[slot], value)
+}
+
+internal spec fn Ring.holds(self, position: Int) -> Bool {
+  0 <= position < @pushed and position >= @pushed - @capacity
 }
