@@ -29,6 +29,8 @@ pub type Plan<n> {
 
 // Each cell may read the cells at these offsets from itself.
 pub fn Plan.new<n>(bounds: Bounds<n>, offsets: [[Int; n]]) -> Plan<n> fails PlanError<n> {
+  require n > 0
+
   reads = offsets.filter(offset => bounds.fits(offset))
   conflict = find_conflict(reads)
   if not conflict.is_empty() { fail :no_order(conflict) }

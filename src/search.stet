@@ -11,28 +11,32 @@ const max_searched_axes = 6
 // The offsets have to fit the bounds, and have no conflict. Returns none if an Int can't count the
 // cells. If several orders tie, this prefers lower axes on the outside, and ascending sweeps.
 internal fn best_layout<n>(bounds: Bounds<n>, offsets: [[Int; n]]) -> Layout<n>? {
-  best_completion(bounds, offsets, [])
+  best_completion(bounds, offsets, [Sweep { axis: 0, direction: :ascending }; n], 0)
 }
 
-// The best layout whose order begins with `outer`.
-fn best_completion<n>(bounds: Bounds<n>, offsets: [[Int; n]], outer: [Sweep]) -> Layout<n>? {
-  decreases n - outer.size
+// The best layout whose order begins with the first `level` sweeps of this one.
+fn best_completion<n>(
+  bounds: Bounds<n>,
+  offsets: [[Int; n]],
+  order: [Sweep; n],
+  level: Size,
+) -> Layout<n>? {
+  require n > 0, level <= n
+  decreases n - level
 
-  if outer.size == n {
-    var order = [Sweep { axis: 0, direction: :ascending }; n]
-    order.copy_from(outer)
-    return Layout.of(bounds, order)
-  }
+  if level == n { return Layout.of(bounds, order) }
 
-  var choices = next_sweeps(offsets, outer)
-  if n - outer.size > max_searched_axes {
+  var choices = next_sweeps(offsets, order[..level])
+  if n - level > max_searched_axes {
     choices.sort_by(sweep => share_read(bounds, offsets, sweep.axis))
     choices.truncate(1)
   }
 
   var layouts = List<Layout<n>>()
   for sweep in choices {
-    layouts.push(try best_completion(bounds, offsets, outer + [sweep]))
+    var longer = order
+    longer[level] = sweep
+    layouts.push(try best_completion(bounds, offsets, longer, level + 1))
   }
 
   layouts.min_by(layout => longest_lag(layout, offsets))
@@ -41,6 +45,8 @@ fn best_completion<n>(bounds: Bounds<n>, offsets: [[Int; n]], outer: [Sweep]) ->
 
 // The sweeps that can go just inside `outer`.
 fn next_sweeps<n>(offsets: [[Int; n]], outer: [Sweep]) -> List<Sweep> {
+  require n > 0
+
   undecided = offsets.filter(offset => outer.all(sweep => offset[sweep.axis] == 0))
   var sweeps = List<Sweep>()
   for axis in 0..n {
@@ -60,6 +66,8 @@ fn next_sweeps<n>(offsets: [[Int; n]], outer: [Sweep]) -> List<Sweep> {
 
 // Roughly how much of the table stays in memory if this axis is the outermost.
 fn share_read<n>(bounds: Bounds<n>, offsets: [[Int; n]], axis: Size) -> F64 {
+  require axis < n
+
   reach =
     offsets.map(offset => F64(offset[axis]).abs()).max_by(distance => distance) else return 0.0
   reach / F64(bounds.extent(axis))
