@@ -1,6 +1,8 @@
 // Numbers a table's cells from 0, in the order that they're written. That number is a cell's
 // position.
 
+part proofs/layout
+
 import ./bounds { Bounds }
 
 pub type Direction = ascending | descending
@@ -20,15 +22,37 @@ internal type Layout<n> {
   // How the position changes when each coordinate goes up by 1.
   strides: [Int; n],
 }
+  claim is_order(@order)
+  claim if @bounds.is_empty() {
+    @cell_count == 0
+  } else {
+    @cell_count == pass_size(@bounds, @order, 0)
+      and every level in 0..n { is_laid_out(@bounds, @order, level, @start, @strides) }
+  }
+
+// Whether the sweeps have each axis once.
+internal fn is_order<n>(order: [Sweep; n]) -> Bool {
+  (order.all(sweep => sweep.axis < n))
+    and (every axis in 0..n { order.any(sweep => sweep.axis == axis) })
+    and every inner in 0..n {
+      every outer in 0..inner { order[outer].axis != order[inner].axis }
+    }
+}
 
 // Returns none if an Int can't count the cells.
 internal fn Layout.of<n>(bounds: Bounds<n>, order: [Sweep; n]) -> Layout<n>? {
+  require is_order(order)
+  claim if result is some(layout) { layout.bounds == bounds and layout.order == order }
+
   var start = bounds.low, strides = [0; n], cell_count = 1
   if bounds.is_empty() {
     return Layout { bounds, order, cell_count: 0, start, strides }
   }
 
   for level in reverse 0..n {
+    invariant cell_count == pass_size(bounds, order, level)
+    invariant every inner in level..n { is_laid_out(bounds, order, inner, start, strides) }
+
     axis = order[level].axis
     (start[axis], strides[axis]) = match order[level].direction {
       :ascending => (bounds.low[axis], cell_count)
@@ -43,8 +67,12 @@ internal fn Layout.of<n>(bounds: Bounds<n>, order: [Sweep; n]) -> Layout<n>? {
 
 // Returns none for a cell outside the bounds.
 internal inline fn Layout.position<n>(self, cell: [Int; n]) -> Int? {
+  claim (result is not none) == @bounds.has(cell)
+  claim if result is some(found) { found == @position_of(cell) and 0 <= found < @cell_count }
+
   if not @bounds.has(cell) { return none }
 
+  proof position_in_range(self, cell)
   var position = 0
   for axis in 0..n { position += (cell[axis] - @start[axis]) * @strides[axis] }
   position
@@ -53,14 +81,26 @@ internal inline fn Layout.position<n>(self, cell: [Int; n]) -> Int? {
 // The positions of all the cells in a block, in no particular order.
 internal fn Layout.positions_in<n>(self, block: Bounds<n>) -> List<Int> {
   require @bounds.has(block.low), @bounds.has(block.high)
+  claim every cell: [Int; n] {
+    if block.has(cell) { result.has(@position_of(cell)) }
+  }
 
   var positions: List<Int> = [0]
   for axis in 0..n {
+    invariant every cell: [Int; n] {
+      if block.has(cell) { positions.has(@partial_position(cell, axis)) }
+    }
+
     var extended = List<Int>()
-    for at in block.low[axis]..=block.high[axis] {
-      for position in positions {
-        extended.push(position + (at - @start[axis]) * @strides[axis])
+    for step in 0..block.high[axis] - block.low[axis] + 1 {
+      invariant every cell: [Int; n] {
+        if block.has(cell) and cell[axis] < block.low[axis] + step {
+          extended.has(@partial_position(cell, axis + 1))
+        }
       }
+
+      shift = (block.low[axis] + step - @start[axis]) * @strides[axis]
+      extended.append(positions.map(position => position + shift))
     }
 
     positions = extended
@@ -73,6 +113,7 @@ internal fn Layout.positions_in<n>(self, block: Bounds<n>) -> List<Int> {
 // reader.
 internal fn Layout.lag<n>(self, offset: [Int; n]) -> Int {
   require @bounds.fits(offset)
+  claim result == @lag_of(offset)
 
   var lag = 0
   for axis in 0..n { lag -= offset[axis] * @strides[axis] }
@@ -80,34 +121,100 @@ internal fn Layout.lag<n>(self, offset: [Int; n]) -> Int {
 }
 
 internal fn Layout.first_cell<n>(self) -> [Int; n]? {
+  claim (result is none) == (@cell_count == 0)
+  claim if result is some(first) { @bounds.has(first) and @position_of(first) == 0 }
+
   if @cell_count == 0 { none } else { @start }
 }
 
 // Returns none after the last cell.
 internal inline fn Layout.cell_after<n>(self, cell: [Int; n]) -> [Int; n]? {
   require @bounds.has(cell)
+  claim if result is some(after) {
+    @bounds.has(after) and @position_of(after) == @position_of(cell) + 1
+  } else {
+    @position_of(cell) == @cell_count - 1
+  }
 
   var next = cell
   for level in reverse 0..n {
+    invariant every inner in level..n { next[@order[inner].axis] == @start[@order[inner].axis] }
+    invariant every outer in 0..level { next[@order[outer].axis] == cell[@order[outer].axis] }
+    invariant @position_of(next) == @position_of(cell) - pass_size(@bounds, @order, level) + 1
+
     axis = @order[level].axis
     (end, step) = match @order[level].direction {
       :ascending => (@bounds.high[axis], 1)
       :descending => (@bounds.low[axis], -1)
     }
 
-    if cell[axis] != end { return with_coordinate(next, axis, cell[axis] + step) }
+    proof one_axis(self, next, with_coordinate(next, axis, @start[axis]), axis)
+    if cell[axis] != end {
+      proof one_axis(self, next, with_coordinate(next, axis, cell[axis] + step), axis)
+      return with_coordinate(next, axis, cell[axis] + step)
+    }
+
     next = with_coordinate(next, axis, @start[axis])
   }
 
+  // Every sweep has gone back to its start.
+  prove next == @start
+  prove @position_of(@start) == 0
   none
 }
 
 // A plain `cell[axis] = at` would keep the cell out of registers, and stall each read that follows.
 inline fn with_coordinate<n>(cell: [Int; n], axis: Size, at: Int) -> [Int; n] {
+  claim every other in 0..n {
+    result[other] == if other == axis { at } else { cell[other] }
+  }
+
   var changed = cell
   for other in 0..n {
     changed[other] = if other == axis { at } else { cell[other] }
   }
 
   changed
+}
+
+internal spec fn Layout.position_of<n>(self, cell: [Int; n]) -> Int { @partial_position(cell, n) }
+
+// What the first few coordinates add to a cell's position.
+spec fn Layout.partial_position<n>(self, cell: [Int; n], axes: Int) -> Int {
+  require 0 <= axes <= n
+
+  range_list(0, axes).sum(axis => (cell[axis] - @start[axis]) * @strides[axis])
+}
+
+internal spec fn Layout.lag_of<n>(self, offset: [Int; n]) -> Int {
+  -range_list(0, n).sum(axis => offset[axis] * @strides[axis])
+}
+
+// How many cells one pass of the sweep at this level visits.
+spec fn pass_size<n>(bounds: Bounds<n>, order: [Sweep; n], level: Int) -> Int {
+  require is_order(order), not bounds.is_empty(), 0 <= level <= n
+  decreases n - level
+  claim result >= 1
+
+  if level == n { return 1 }
+  axis = order[level].axis
+  (bounds.high[axis] - bounds.low[axis] + 1) * pass_size(bounds, order, level + 1)
+}
+
+// The sweep at this level starts at the right end, and each of its steps skips a pass of the next.
+spec fn is_laid_out<n>(
+  bounds: Bounds<n>,
+  order: [Sweep; n],
+  level: Int,
+  start: [Int; n],
+  strides: [Int; n],
+) -> Bool {
+  require is_order(order), not bounds.is_empty(), 0 <= level < n
+
+  axis = order[level].axis
+  unit = pass_size(bounds, order, level + 1)
+  match order[level].direction {
+    :ascending => start[axis] == bounds.low[axis] and strides[axis] == unit
+    :descending => start[axis] == bounds.high[axis] and strides[axis] == -unit
+  }
 }
