@@ -5,8 +5,15 @@ import hint
 // Values leave the ring in order of position, so `values` lines up with the start of `positions`,
 // and only one position has to be looked at for each.
 internal type Archive<T: Owned> { positions: List<Int>, values: List<T> }
+  claim @values.size <= @positions.size
+  claim every later in 0..@positions.size {
+    every earlier in 0..later { @positions[earlier] < @positions[later] }
+  }
 
 internal fn Archive.new(take positions: List<Int>) -> Archive<T> {
+  claim every position: Int { result.wants(position) == (old positions).has(position) }
+  claim if every position in old positions { position >= 0 } { result.has_reached(0) }
+
   positions.sort()
   positions.dedup()
   Archive { positions, values: [] }
@@ -17,11 +24,27 @@ internal fn Archive.size(self) -> Size { @values.size }
 
 // Keeps the value if its position was chosen. Each position has to be offered once, in order.
 internal inline fn Archive.offer(edit self, position: Int, take value: T) {
+  proved require @has_reached(position)
+  claim @has_reached(position + 1) and @positions == old @positions
+  claim if @wants(position) { identical(@get(position), some(old value)) }
+  claim every other: Int {
+    other == position or identical(@get(other), (old self).get(other))
+  }
+
   if @positions.get(@values.size) == position { @values.push(value) }
 }
 
 internal fn Archive.get(self, position: Int) -> read T? {
+  claim (result is not none) == @positions[..@values.size].has(position)
+
   hint.no_inline()
   index = @positions.partition_point(chosen => chosen < position)
   if @positions.get(index) == position { @values.get(index) } else { none }
+}
+
+internal spec fn Archive.wants(self, position: Int) -> Bool { @positions.has(position) }
+
+// It has been offered the positions before this one, and no others.
+internal spec fn Archive.has_reached(self, end: Int) -> Bool {
+  every index, position in @positions { (index < @values.size) == (position < end) }
 }

@@ -81,18 +81,21 @@ internal inline fn Layout.position<n>(self, cell: [Int; n]) -> Int? {
 // The positions of all the cells in a block, in no particular order.
 internal fn Layout.positions_in<n>(self, block: Bounds<n>) -> List<Int> {
   require @bounds.has(block.low), @bounds.has(block.high)
+  claim every position in result { position >= 0 }
   claim every cell: [Int; n] {
     if block.has(cell) { result.has(@position_of(cell)) }
   }
 
   var positions: List<Int> = [0]
   for axis in 0..n {
+    invariant every position in positions { position >= 0 }
     invariant every cell: [Int; n] {
       if block.has(cell) { positions.has(@partial_position(cell, axis)) }
     }
 
     var extended = List<Int>()
     for step in 0..block.high[axis] - block.low[axis] + 1 {
+      invariant every position in extended { position >= 0 }
       invariant every cell: [Int; n] {
         if block.has(cell) and cell[axis] < block.low[axis] + step {
           extended.has(@partial_position(cell, axis + 1))
@@ -100,6 +103,7 @@ internal fn Layout.positions_in<n>(self, block: Bounds<n>) -> List<Int> {
       }
 
       shift = (block.low[axis] + step - @start[axis]) * @strides[axis]
+      proof never_before_start(self, axis, block.low[axis] + step)
       extended.append(positions.map(position => position + shift))
     }
 

@@ -26,6 +26,7 @@ pub type Plan<n> {
   // How many of the latest values stay in memory.
   pub readonly ring_size: Int,
 }
+  claim @ring_size >= 1
 
 // Each cell may read the cells at these offsets from itself.
 pub fn Plan.new<n>(bounds: Bounds<n>, offsets: [[Int; n]]) -> Plan<n> fails PlanError<n> {

@@ -2,6 +2,7 @@
 
 import ./archive { Archive }
 import ./bounds { Bounds }
+import ./layout { positions_differ }
 import ./plan { Plan, PlanError }
 import ./ring { Ring }
 import ./wanted { Wanted, WantedError, wanted_positions }
@@ -42,6 +43,14 @@ pub type Table<T: Owned, n> {
   ring: Ring<T>,
   archive: Archive<T>,
 }
+  // The ring has been given the cells before the next one, and the archive those that it dropped.
+  claim @ring.capacity == @plan.ring_size
+    and @archive.has_reached(max(0, @ring.pushed - @ring.capacity))
+  claim if @next_cell is some(cell) {
+    @has(cell) and @plan.layout.position_of(cell) == @ring.pushed
+  } else {
+    @ring.pushed == @plan.layout.cell_count
+  }
 
 // Each cell may read the cells at these offsets from itself. So `[-1, 0]` lets the cell `[i, j]`
 // read `[i - 1, j]`. The wanted cells are never forgotten.
@@ -51,6 +60,9 @@ pub fn Table.new<T: Owned, n>(
   wanted: [Wanted<n>] = [],
 ) -> Table<T, n> fails PlanError<n> | WantedError<n> {
   require n > 0
+  claim if succeeds {
+    every cell: [Int; n] { not result.is_written(cell) }
+  }
 
   plan = Plan.new(bounds, offsets)
   archive = Archive<T>.new(wanted_positions(plan.layout, wanted))
@@ -60,6 +72,11 @@ pub fn Table.new<T: Owned, n>(
 // Returns the value that was written to a cell. Any cell that's still in memory can be read, but
 // only wanted cells and those at the next cell's offsets are sure to be.
 pub inline fn Table.get<T: Owned, n>(self, cell: [Int; n]) -> read T fails ReadError<n> {
+  claim succeeds == (@stored(cell) is not none)
+  claim if succeeds { identical(some(result), @stored(cell)) and @is_written(cell) }
+  claim (fails :outside(_)) == not @has(cell)
+  claim (fails :unwritten(_)) == (@has(cell) and not @is_written(cell))
+
   position = @plan.layout.position(cell) else fail :outside(cell)
   if @ring.get(position) is some(value) { return value }
   if position >= @ring.pushed { fail :unwritten(cell) }
@@ -68,6 +85,9 @@ pub inline fn Table.get<T: Owned, n>(self, cell: [Int; n]) -> read T fails ReadE
 
 // Writes the cell whose turn it is. Any other is refused, since its slot may still be needed.
 pub fn Table.set<T: Owned, n>(edit self, cell: [Int; n], take value: T) fails WriteError<n> {
+  claim succeeds == (old @next_cell == cell)
+  claim if succeeds { @follows(old self, cell, old value) } else { identical(self, old self) }
+
   if @next_cell != cell {
     position = @plan.layout.position(cell) else fail :outside(cell)
     if position < @ring.pushed { fail :already_written(cell) }
@@ -81,6 +101,8 @@ pub fn Table.set<T: Owned, n>(edit self, cell: [Int; n], take value: T) fails Wr
 // the cell stays unwritten and a later call starts from there.
 pub fn Table.fill<T: Owned, n, E>(edit self, compute: fn(Table<T, n>, [Int; n]) -> T fails E)
     fails E {
+  claim if succeeds { @next_cell is none }
+
   while @next_cell is some(cell) { @write_next(cell, compute(self, cell)) }
 }
 
@@ -88,7 +110,52 @@ pub fn Table.fill<T: Owned, n, E>(edit self, compute: fn(Table<T, n>, [Int; n]) 
 pub fn Table.stored_count<T: Owned, n>(self) -> Int { @ring.size() + @archive.size() }
 
 inline fn Table.write_next<T: Owned, n>(edit self, cell: [Int; n], take value: T) {
+  proved require @next_cell == cell
+  claim @follows(old self, cell, old value)
+
+  prove every other: [Int; n] {
+    if @has(other) {
+      (@plan.layout.position_of(other) == @ring.pushed) == (other == cell)
+    }
+  } by {
+    positions_differ(@plan.layout, other, cell)
+  }
+
   oldest = @ring.pushed - @ring.capacity
   if take @ring.push(value) is some(dropped) { @archive.offer(oldest, dropped) }
   @next_cell = @plan.layout.cell_after(cell)
+}
+
+// The claims above are written in these terms.
+
+pub spec fn Table.has<T: Owned, n>(self, cell: [Int; n]) -> Bool { @plan.layout.bounds.has(cell) }
+
+pub spec fn Table.is_written<T: Owned, n>(self, cell: [Int; n]) -> Bool {
+  @has(cell) and 0 <= @plan.layout.position_of(cell) < @ring.pushed
+}
+
+// What's in memory for a cell.
+pub spec fn Table.stored<T: Owned, n>(self, cell: [Int; n]) -> read T? {
+  if not @is_written(cell) { return none }
+  position = @plan.layout.position_of(cell)
+  if @ring.holds(position) { @ring.get(position) } else { @archive.get(position) }
+}
+
+// This table is `before`, with one cell written for the first time. Any other cell that has a value
+// has the one that it had.
+pub spec fn Table.follows<T: Owned, n>(
+  self,
+  before: Table<T, n>,
+  cell: [Int; n],
+  value: T,
+) -> Bool {
+  not before.is_written(cell)
+    and @is_written(cell)
+    and identical(@stored(cell), some(value))
+    and every other: [Int; n] {
+      if other != cell {
+        @is_written(other) == before.is_written(other)
+          and (@stored(other) is none or identical(@stored(other), before.stored(other)))
+      }
+    }
 }

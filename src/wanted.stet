@@ -27,6 +27,10 @@ WantedError<n> is Shown {
 // The positions of all the wanted cells, in no particular order and perhaps with repeats.
 internal fn wanted_positions<n>(layout: Layout<n>, wanted: [Wanted<n>]) -> List<Int>
     fails WantedError<n> {
+  claim if succeeds {
+    every position in result { position >= 0 }
+  }
+
   var positions = List<Int>()
   for part in wanted {
     block = part.as_block(layout.bounds)

@@ -70,3 +70,9 @@ internal proof fn lag_is_constant<n>(
   require every axis in 0..n { source[axis] == reader[axis] + offset[axis] }
   claim layout.position_of(source) == layout.position_of(reader) - layout.lag_of(offset)
 }
+
+proof fn never_before_start<n>(layout: Layout<n>, axis: Size, at: Int) {
+  require axis < n, not layout.bounds.is_empty()
+  require layout.bounds.low[axis] <= at <= layout.bounds.high[axis]
+  claim (at - layout.start[axis]) * layout.strides[axis] >= 0
+}
