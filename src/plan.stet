@@ -25,12 +25,19 @@ pub type Plan<n> {
 
   // How many of the latest values stay in memory.
   pub readonly ring_size: Int,
+
+  internal readonly offsets: ProofOnly<List<[Int; n]>>,
 }
   claim @ring_size >= 1
+  // Each cell that's read is written before its reader, and is still in the ring.
+  claim every offset in @offsets {
+    if @layout.bounds.fits(offset) { 1 <= @layout.lag_of(offset) <= @ring_size }
+  }
 
 // Each cell may read the cells at these offsets from itself.
 pub fn Plan.new<n>(bounds: Bounds<n>, offsets: [[Int; n]]) -> Plan<n> fails PlanError<n> {
   require n > 0
+  claim if succeeds { result.layout.bounds == bounds and result.offsets == offsets }
 
   reads = offsets.filter(offset => bounds.fits(offset))
   conflict = find_conflict(reads)
@@ -41,7 +48,10 @@ pub fn Plan.new<n>(bounds: Bounds<n>, offsets: [[Int; n]]) -> Plan<n> fails Plan
   // A value's slot can go to its last reader, which has read it by the time that it's written. So
   // the ring needs no spare slot.
   var ring_size = 1
-  for offset in reads {
+  for index, offset in reads {
+    invariant ring_size >= 1
+      and every earlier in reads[..index] { 1 <= layout.lag_of(earlier) <= ring_size }
+
     lag = layout.lag(offset)
     if lag < 1 {
       panic("the search chose an order that reads a cell before it's written")
@@ -50,7 +60,7 @@ pub fn Plan.new<n>(bounds: Bounds<n>, offsets: [[Int; n]]) -> Plan<n> fails Plan
     ring_size = max(ring_size, lag)
   }
 
-  Plan { layout, ring_size }
+  Plan { layout, ring_size, offsets: proof_only(offsets) }
 }
 
 // The nested loops that the cells are written in, from the outermost to the innermost.

@@ -11,6 +11,8 @@ const max_searched_axes = 6
 // The offsets have to fit the bounds, and have no conflict. Returns none if an Int can't count the
 // cells. If several orders tie, this prefers lower axes on the outside, and ascending sweeps.
 internal fn best_layout<n>(bounds: Bounds<n>, offsets: [[Int; n]]) -> Layout<n>? {
+  claim if result is some(layout) { layout.bounds == bounds }
+
   best_completion(bounds, offsets, [Sweep { axis: 0, direction: :ascending }; n], 0)
 }
 
@@ -23,6 +25,7 @@ fn best_completion<n>(
 ) -> Layout<n>? {
   require n > 0, level <= n
   decreases n - level
+  claim if result is some(layout) { layout.bounds == bounds }
 
   if level == n { return Layout.of(bounds, order) }
 

@@ -2,10 +2,10 @@
 
 import ./archive { Archive }
 import ./bounds { Bounds }
-import ./layout { positions_differ }
+import ./layout { lag_is_constant, positions_differ }
 import ./plan { Plan, PlanError }
 import ./ring { Ring }
-import ./wanted { Wanted, WantedError, wanted_positions }
+import ./wanted { Wanted, WantedError, is_wanted, wanted_positions }
 
 // Why a cell can't be read.
 pub type ReadError<n> = outside([Int; n]) | unwritten([Int; n]) | forgotten([Int; n])
@@ -42,7 +42,13 @@ pub type Table<T: Owned, n> {
 
   ring: Ring<T>,
   archive: Archive<T>,
+  wanted: ProofOnly<List<Wanted<n>>>,
 }
+  // What was declared never changes.
+  claim every method { identical(@plan, old @plan) and @wanted == old @wanted }
+  claim every cell: [Int; n] {
+    if @has(cell) and is_wanted(@wanted, cell) { @archive.wants(@plan.layout.position_of(cell)) }
+  }
   // The ring has been given the cells before the next one, and the archive those that it dropped.
   claim @ring.capacity == @plan.ring_size
     and @archive.has_reached(max(0, @ring.pushed - @ring.capacity))
@@ -61,12 +67,24 @@ pub fn Table.new<T: Owned, n>(
 ) -> Table<T, n> fails PlanError<n> | WantedError<n> {
   require n > 0
   claim if succeeds {
+    result.plan.layout.bounds == bounds
+      and result.plan.offsets == offsets
+      and result.wanted == wanted
+  }
+
+  claim if succeeds {
     every cell: [Int; n] { not result.is_written(cell) }
   }
 
   plan = Plan.new(bounds, offsets)
   archive = Archive<T>.new(wanted_positions(plan.layout, wanted))
-  Table { plan, next_cell: plan.layout.first_cell(), ring: Ring.new(plan.ring_size), archive }
+  Table {
+    plan,
+    next_cell: plan.layout.first_cell(),
+    ring: Ring.new(plan.ring_size),
+    archive,
+    wanted: proof_only(wanted),
+  }
 }
 
 // Returns the value that was written to a cell. Any cell that's still in memory can be read, but
@@ -76,6 +94,15 @@ pub inline fn Table.get<T: Owned, n>(self, cell: [Int; n]) -> read T fails ReadE
   claim if succeeds { identical(some(result), @stored(cell)) and @is_written(cell) }
   claim (fails :outside(_)) == not @has(cell)
   claim (fails :unwritten(_)) == (@has(cell) and not @is_written(cell))
+
+  // Nothing is forgotten while it's needed.
+  claim if @has(cell) and @is_read_next(cell) { succeeds }
+  claim if @is_written(cell) and is_wanted(@wanted, cell) { succeeds }
+
+  // A table that has no next cell has no unwritten one.
+  claim if @has(cell) and @next_cell is none { @is_written(cell) }
+
+  proof reads_are_in_ring(self, cell)
 
   position = @plan.layout.position(cell) else fail :outside(cell)
   if @ring.get(position) is some(value) { return value }
@@ -134,6 +161,13 @@ pub spec fn Table.is_written<T: Owned, n>(self, cell: [Int; n]) -> Bool {
   @has(cell) and 0 <= @plan.layout.position_of(cell) < @ring.pushed
 }
 
+// Whether the cell is at one of the declared offsets from the cell whose turn it is.
+pub spec fn Table.is_read_next<T: Owned, n>(self, cell: [Int; n]) -> Bool {
+  @next_cell is some(reader) and any offset in @plan.offsets {
+    every axis in 0..n { cell[axis] == reader[axis] + offset[axis] }
+  }
+}
+
 // What's in memory for a cell.
 pub spec fn Table.stored<T: Owned, n>(self, cell: [Int; n]) -> read T? {
   if not @is_written(cell) { return none }
@@ -158,4 +192,22 @@ pub spec fn Table.follows<T: Owned, n>(
           and (@stored(other) is none or identical(@stored(other), before.stored(other)))
       }
     }
+}
+
+proof fn reads_are_in_ring<T: Owned, n>(store: Table<T, n>, cell: [Int; n]) {
+  spec layout = store.plan.layout
+  claim if store.has(cell) and store.is_read_next(cell) {
+    1 <= store.ring.pushed - layout.position_of(cell) <= store.ring.capacity
+  }
+
+  if store.has(cell) and store.next_cell is some(reader) {
+    prove every offset in store.plan.offsets {
+      if every axis in 0..n { cell[axis] == reader[axis] + offset[axis] } {
+        1 <= store.ring.pushed - layout.position_of(cell) <= store.ring.capacity
+      }
+    } by {
+      prove layout.bounds.fits(offset)
+      lag_is_constant(layout, reader, offset, cell)
+    }
+  }
 }

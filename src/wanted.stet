@@ -31,8 +31,22 @@ internal fn wanted_positions<n>(layout: Layout<n>, wanted: [Wanted<n>]) -> List<
     every position in result { position >= 0 }
   }
 
+  claim if succeeds {
+    every cell: [Int; n] {
+      if layout.bounds.has(cell) and is_wanted(wanted, cell) {
+        result.has(layout.position_of(cell))
+      }
+    }
+  }
+
   var positions = List<Int>()
-  for part in wanted {
+  for index, part in wanted {
+    invariant every cell: [Int; n] {
+      if layout.bounds.has(cell) and is_wanted(wanted[..index], cell) {
+        positions.has(layout.position_of(cell))
+      }
+    }
+
     block = part.as_block(layout.bounds)
     if block.is_empty() { continue }
     if not layout.bounds.has(block.low) or not layout.bounds.has(block.high) {
@@ -47,6 +61,9 @@ internal fn wanted_positions<n>(layout: Layout<n>, wanted: [Wanted<n>]) -> List<
 
 fn Wanted.as_block<n>(self, bounds: Bounds<n>) -> Bounds<n> {
   require n > 0
+  claim every cell: [Int; n] {
+    if bounds.has(cell) and @includes(cell) { result.has(cell) }
+  }
 
   match self {
     :cell(cell) => Bounds { low: cell, high: cell }
@@ -56,5 +73,17 @@ fn Wanted.as_block<n>(self, bounds: Bounds<n>) -> Bounds<n> {
       block
     }
     :block(block) => block
+  }
+}
+
+internal spec fn is_wanted<n>(wanted: [Wanted<n>], cell: [Int; n]) -> Bool {
+  any part in wanted { part.includes(cell) }
+}
+
+spec fn Wanted.includes<n>(self, cell: [Int; n]) -> Bool {
+  match self {
+    :cell(named) => cell == named
+    :row(row) => n > 0 and cell[0] == row
+    :block(block) => block.has(cell)
   }
 }
