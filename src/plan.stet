@@ -1,7 +1,7 @@
 // Works out how a table will be folded, without making one.
 
 import ./bounds { Bounds }
-import ./conflict { find_conflict }
+import ./conflict { find_conflict, is_unsatisfiable }
 import ./layout { Layout, Sweep }
 import ./search { best_layout }
 
@@ -38,6 +38,12 @@ pub type Plan<n> {
 pub fn Plan.new<n>(bounds: Bounds<n>, offsets: [[Int; n]]) -> Plan<n> fails PlanError<n> {
   require n > 0
   claim if succeeds { result.layout.bounds == bounds and result.offsets == offsets }
+
+  // A refusal names declared offsets that have readers, and that no order can satisfy.
+  claim if fails :no_order(named) {
+    is_unsatisfiable(named)
+      and every offset in named { offsets.has(offset) and bounds.fits(offset) }
+  }
 
   reads = offsets.filter(offset => bounds.fits(offset))
   conflict = find_conflict(reads)

@@ -2,6 +2,7 @@
 
 import ./archive { Archive }
 import ./bounds { Bounds }
+import ./conflict { is_unsatisfiable }
 import ./layout { lag_is_constant, positions_differ }
 import ./plan { Plan, PlanError }
 import ./ring { Ring }
@@ -74,6 +75,11 @@ pub fn Table.new<T: Owned, n>(
 
   claim if succeeds {
     every cell: [Int; n] { not result.is_written(cell) }
+  }
+
+  claim if fails :no_order(named) {
+    is_unsatisfiable(named)
+      and every offset in named { offsets.has(offset) and bounds.fits(offset) }
   }
 
   plan = Plan.new(bounds, offsets)
