@@ -48,7 +48,7 @@ pub type Table<T: Owned, n> {
   // What was declared never changes.
   claim every method { identical(@plan, old @plan) and @wanted == old @wanted }
   claim every cell: [Int; n] {
-    if @has(cell) and is_wanted(@wanted, cell) { @archive.wants(@plan.layout.position_of(cell)) }
+    if @has(cell) and @wants(cell) { @archive.wants(@plan.layout.position_of(cell)) }
   }
   // The ring has been given the cells before the next one, and the archive those that it dropped.
   claim @ring.capacity == @plan.ring_size
@@ -103,7 +103,7 @@ pub inline fn Table.get<T: Owned, n>(self, cell: [Int; n]) -> read T fails ReadE
 
   // Nothing is forgotten while it's needed.
   claim if @has(cell) and @is_read_next(cell) { succeeds }
-  claim if @is_written(cell) and is_wanted(@wanted, cell) { succeeds }
+  claim if @is_written(cell) and @wants(cell) { succeeds }
 
   // A table that has no next cell has no unwritten one.
   claim if @has(cell) and @next_cell is none { @is_written(cell) }
@@ -162,6 +162,8 @@ inline fn Table.write_next<T: Owned, n>(edit self, cell: [Int; n], take value: T
 // The claims above are written in these terms.
 
 pub spec fn Table.has<T: Owned, n>(self, cell: [Int; n]) -> Bool { @plan.layout.bounds.has(cell) }
+
+pub spec fn Table.wants<T: Owned, n>(self, cell: [Int; n]) -> Bool { is_wanted(@wanted, cell) }
 
 pub spec fn Table.is_written<T: Owned, n>(self, cell: [Int; n]) -> Bool {
   @has(cell) and 0 <= @plan.layout.position_of(cell) < @ring.pushed

@@ -1,0 +1,33 @@
+// This file is only here for its proofs. It also has the package's claims proved for a table of
+// Text with four axes.
+
+import ./folded { Bounds, Table, Wanted }
+
+pub data Write { cell: [Int; 4], value: Text }
+
+// Once a cell is written, no later write changes what it reads as. It may be forgotten, but not if
+// it's wanted.
+pub fn write_then_read(edit cells: Table<Text, 4>, first: Write, later: [Write]) -> Text? {
+  claim if succeeds { result is none or result == first.value }
+  claim if succeeds and cells.wants(first.cell) { result is not none }
+
+  cells.set(first.cell, first.value)
+  for write in later {
+    invariant cells.is_written(first.cell)
+    invariant cells.stored(first.cell) is none or cells.stored(first.cell) == first.value
+
+    cells.set(write.cell, write.value) catch _ { continue }
+  }
+
+  cells.get(first.cell) catch :forgotten(_) { return none }
+}
+
+// Any cell of a wanted row can be read once the table has been filled.
+pub fn read_wanted_row(bounds: Bounds<4>, offsets: [[Int; 4]], cell: [Int; 4]) -> Text? {
+  claim if bounds.has(cell) { never fails }
+
+  wanted: List<Wanted<4>> = [:row(cell[0])]
+  var cells = Table<Text, 4>.new(bounds, offsets, wanted) catch _ { return none }
+  cells.fill((_, _) => "value")
+  cells.get(cell)
+}
