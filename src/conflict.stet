@@ -89,9 +89,11 @@ proof fn no_way_through<n>(offsets: [[Int; n]], order: [Sweep; n], level: Size) 
   claim any offset in offsets { not satisfies(order, offset) }
 
   if level == n {
+    // The offset is 0 on every axis, so its reader reads itself.
     prove not satisfies(order, offsets[0])
   } else if offsets.find_where(offset => points_back(order[level], -offset[order[level].axis]))
       is some(index) {
+    // No outer sweep decides this offset, and this sweep has yet to reach its cell.
     prove not satisfies(order, offsets[index])
   } else {
     no_way_through(offsets, order, level + 1)

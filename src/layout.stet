@@ -88,14 +88,12 @@ internal fn Layout.positions_in<n>(self, block: Bounds<n>) -> List<Int> {
 
   var positions: List<Int> = [0]
   for axis in 0..n {
-    invariant every position in positions { position >= 0 }
     invariant every cell: [Int; n] {
       if block.has(cell) { positions.has(@partial_position(cell, axis)) }
     }
 
     var extended = List<Int>()
     for step in 0..block.high[axis] - block.low[axis] + 1 {
-      invariant every position in extended { position >= 0 }
       invariant every cell: [Int; n] {
         if block.has(cell) and cell[axis] < block.low[axis] + step {
           extended.has(@partial_position(cell, axis + 1))

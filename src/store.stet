@@ -209,6 +209,7 @@ proof fn reads_are_in_ring<T: Owned, n>(store: Table<T, n>, cell: [Int; n]) {
   }
 
   if store.has(cell) and store.next_cell is some(reader) {
+    // An offset that joins two cells fits the bounds, so the plan made the ring as long as its lag.
     prove every offset in store.plan.offsets {
       if every axis in 0..n { cell[axis] == reader[axis] + offset[axis] } {
         1 <= store.ring.pushed - layout.position_of(cell) <= store.ring.capacity

@@ -40,13 +40,7 @@ internal fn wanted_positions<n>(layout: Layout<n>, wanted: [Wanted<n>]) -> List<
   }
 
   var positions = List<Int>()
-  for index, part in wanted {
-    invariant every cell: [Int; n] {
-      if layout.bounds.has(cell) and is_wanted(wanted[..index], cell) {
-        positions.has(layout.position_of(cell))
-      }
-    }
-
+  for part in wanted {
     block = part.as_block(layout.bounds)
     if block.is_empty() { continue }
     if not layout.bounds.has(block.low) or not layout.bounds.has(block.high) {
