@@ -1,7 +1,5 @@
 // Keeps the values at chosen positions, once the ring has dropped them.
 
-import hint
-
 // Values leave the ring in order of position, so `values` lines up with the start of `positions`,
 // and only one position has to be looked at for each.
 internal type Archive<T: Owned> { positions: List<Int>, values: List<T> }
@@ -37,7 +35,6 @@ internal inline fn Archive.offer(edit self, position: Int, take value: T) {
 internal fn Archive.get(self, position: Int) -> read T? {
   claim (result is not none) == @positions[..@values.size].has(position)
 
-  hint.no_inline()
   index = @positions.partition_point(chosen => chosen < position)
   if @positions.get(index) == position { @values.get(index) } else { none }
 }

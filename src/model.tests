@@ -1,7 +1,6 @@
 // A slow and plain account of orders, for the tests to compare with. It lists every cell, and calls
 // none of the package's functions.
 
-import arrays
 import random
 import ./bounds { Bounds }
 import ./layout { Direction, Sweep }
@@ -25,7 +24,11 @@ pub fn all_orders<n>() -> List<[Sweep; n]> {
     orders = longer
   }
 
-  orders.map(order => arrays.filled_by<n, Sweep>(level => order[level]))
+  orders.map(order => {
+    var sweeps = [up(0); n]
+    sweeps.copy_from(order)
+    sweeps
+  })
 }
 
 // The cells as nested loops would visit them.
@@ -39,11 +42,9 @@ pub fn cells_in_order<n>(bounds: Bounds<n>, order: [Sweep; n]) -> List<[Int; n]>
     var longer = List<[Int; n]>()
     for cell in cells {
       for at in coordinates {
-        longer.push(arrays.filled_by<n, Int>(axis => if axis == sweep.axis {
-          at
-        } else {
-          cell[axis]
-        }))
+        var next = cell
+        next[sweep.axis] = at
+        longer.push(next)
       }
     }
 
@@ -54,7 +55,9 @@ pub fn cells_in_order<n>(bounds: Bounds<n>, order: [Sweep; n]) -> List<[Int; n]>
 }
 
 pub fn moved<n>(cell: [Int; n], offset: [Int; n]) -> [Int; n] {
-  arrays.filled_by<n, Int>(axis => cell[axis] + offset[axis])
+  var source = cell
+  for axis in 0..n { source[axis] += offset[axis] }
+  source
 }
 
 // The most turns that any value has to wait for a reader, or none if a cell would read one that
