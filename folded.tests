@@ -94,6 +94,9 @@ test "wanting a cell outside the table is refused" {
   block = each(Bounds { low: [-1, 0], high: [3, 3] }, Bounds { low: [5, 5], high: [5, 10] })
   expect filled_square([:block(block)]) fails :not_in_table(_)
   expect "{WantedError<2>.not_in_table(:row(10))}" == "the wanted row 10 is outside the table"
+  expect "{WantedError<1>.not_in_table(:cell([3]))}" == "the wanted cell [3] is outside the table"
+  expect "{WantedError<2>.not_in_table(:block(square))}"
+    == "the wanted block from [0, 0] to [9, 9] reaches outside the table"
 }
 
 test "an empty block or row asks for nothing" {

@@ -45,6 +45,7 @@ test "only a table that an Int can't count is too large" {
   expect plan.ring_size == Int.max_value() - 1
   expect Plan.new(Bounds { low: [1, 1], high: [1 << 32, 1 << 31] }, []) fails :too_many_cells
   expect Plan.new(Bounds { low: [Int.min_value()], high: [0] }, [[-1]]) fails :too_many_cells
+  expect "{PlanError<1>.too_many_cells}" == "the table has more than 9223372036854775807 cells"
 }
 
 test "twenty axes are planned without trying every order" {
@@ -84,4 +85,12 @@ test "a plan is refused only if no order works, and otherwise has the least ring
 test "the same holds with four axes" {
   var rng = random.new(each(u64(0), 1, 2, 3, 4, 5, 6, 7))
   expect_best_plan(random_shape<4>(edit rng, 3))
+}
+
+test "with too many axes to try every order, the chosen one still works" {
+  var rng = random.new(u64(each(0..40)))
+  shape = random_shape<8>(edit rng, 2)
+  plan = Plan.new(shape.bounds, shape.offsets) catch :no_order(_) { return }
+  expect longest_wait(shape.bounds, plan.order(), shape.offsets) is some(wait)
+    and plan.ring_size == max(wait, 1)
 }
