@@ -135,8 +135,14 @@ pub fn Table.set<T: Owned, n>(edit self, cell: [Int; n], take value: T) fails Wr
 pub fn Table.fill<T: Owned, n, E>(edit self, compute: fn(Table<T, n>, [Int; n]) -> T fails E)
     fails E {
   claim if succeeds { @next_cell is none }
+  claim @keeps_values_of(old self)
 
-  while @next_cell is some(cell) { @write_next(cell, compute(self, cell)) }
+  while @next_cell is some(cell) {
+    invariant @keeps_values_of(old self)
+    decreases @plan.layout.cell_count - @ring.pushed
+
+    @write_next(cell, compute(self, cell))
+  }
 }
 
 // How many values are in memory now.
@@ -200,6 +206,15 @@ pub spec fn Table.follows<T: Owned, n>(
           and (@stored(other) is none or identical(@stored(other), before.stored(other)))
       }
     }
+}
+
+// Each cell that was written in `before` has the same value, unless it has been forgotten.
+pub spec fn Table.keeps_values_of<T: Owned, n>(self, before: Table<T, n>) -> Bool {
+  every cell: [Int; n] {
+    if before.is_written(cell) {
+      @is_written(cell) and (@stored(cell) is none or identical(@stored(cell), before.stored(cell)))
+    }
+  }
 }
 
 proof fn reads_are_in_ring<T: Owned, n>(store: Table<T, n>, cell: [Int; n]) {
