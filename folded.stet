@@ -14,12 +14,12 @@ import ./src/store
 import ./src/wanted
 
 pub type Table<T: Owned, n> = store.Table<T, n>
-pub type ReadError<n> = store.ReadError<n>
-pub type WriteError<n> = store.WriteError<n>
+pub type ReadError = store.ReadError
+pub type WriteError = store.WriteError
 pub type Bounds<n> = bounds.Bounds<n>
 pub type Wanted<n> = wanted.Wanted<n>
-pub type WantedError<n> = wanted.WantedError<n>
+pub type WantedError = wanted.WantedError
 pub type Direction = layout.Direction
 pub type Sweep = layout.Sweep
 pub type Plan<n> = plan.Plan<n>
-pub type PlanError<n> = plan.PlanError<n>
+pub type PlanError = plan.PlanError

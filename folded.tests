@@ -38,12 +38,12 @@ test "a write out of turn is refused, and changes nothing" {
 }
 
 test "each error names its cell" {
-  expect "{ReadError<2>.outside([1, 2])}" == "can't read [1, 2], which is outside the table"
-  expect "{ReadError<1>.unwritten([1])}" == "can't read [1], which hasn't been written yet"
-  expect "{ReadError<1>.forgotten([1])}" == "can't read [1], which has been forgotten"
-  expect "{WriteError<2>.outside([1, 2])}" == "can't write [1, 2], which is outside the table"
-  expect "{WriteError<1>.already_written([1])}" == "can't write [1], which has been written already"
-  expect "{WriteError<1>.too_early([1])}"
+  expect "{ReadError.outside([1, 2])}" == "can't read [1, 2], which is outside the table"
+  expect "{ReadError.unwritten([1])}" == "can't read [1], which hasn't been written yet"
+  expect "{ReadError.forgotten([1])}" == "can't read [1], which has been forgotten"
+  expect "{WriteError.outside([1, 2])}" == "can't write [1, 2], which is outside the table"
+  expect "{WriteError.already_written([1])}" == "can't write [1], which has been written already"
+  expect "{WriteError.too_early([1])}"
     == "can't write [1] until the cells before it have been written"
 }
 
@@ -89,14 +89,22 @@ test "a wanted cell is stored once, even if it's asked for twice or is still in 
 }
 
 test "wanting a cell outside the table is refused" {
-  expect filled_square([:row(0), :row(10)]) fails :not_in_table(:row(10))
-  expect filled_square([:cell([0, -1])]) fails :not_in_table(:cell([0, -1]))
-  block = each(Bounds { low: [-1, 0], high: [3, 3] }, Bounds { low: [5, 5], high: [5, 10] })
-  expect filled_square([:block(block)]) fails :not_in_table(_)
-  expect "{WantedError<2>.not_in_table(:row(10))}" == "the wanted row 10 is outside the table"
-  expect "{WantedError<1>.not_in_table(:cell([3]))}" == "the wanted cell [3] is outside the table"
-  expect "{WantedError<2>.not_in_table(:block(square))}"
-    == "the wanted block from [0, 0] to [9, 9] reaches outside the table"
+  expect filled_square([:row(0), :row(10)]) fails :not_in_table([10, 0])
+  expect filled_square([:cell([0, -1])]) fails :not_in_table([0, -1])
+  expect filled_square([:block(Bounds { low: [-1, 0], high: [3, 3] })]) fails :not_in_table([-1, 0])
+  expect filled_square([:block(Bounds { low: [5, 5], high: [5, 10] })]) fails :not_in_table([5, 10])
+  expect "{WantedError.not_in_table([10, 0])}" == "the wanted cell [10, 0] is outside the table"
+}
+
+fn read_both(index: Int) -> Int {
+  var numbers = fibonacci_table(9)
+  numbers.fill(fibonacci)
+  numbers.get([index]) + filled_square([:row(9)]).get([9, index])
+}
+
+test "one function can pass on the failures of tables with different numbers of axes" {
+  expect read_both(9) == 34 + 99
+  expect read_both(0) fails :forgotten([0])
 }
 
 test "an empty block or row asks for nothing" {
@@ -134,12 +142,12 @@ fn expect_safe_table<n>(shape: Shape<n>, edit rng: random.Rng) {
     var readable = 0
     for at, cell in cells {
       if at >= turn {
-        expect names.get(cell) fails :unwritten(named) and named == cell
+        expect names.get(cell) fails :unwritten(named) and named == cell[..]
       } else if at >= turn - names.plan.ring_size or is_wanted(wanted, cell) {
         readable += 1
         expect names.get(cell) == "{cell}"
       } else {
-        expect names.get(cell) fails :forgotten(named) and named == cell
+        expect names.get(cell) fails :forgotten(named) and named == cell[..]
       }
 
       if at < turn { expect names.set(cell, "again") fails :already_written(_) }

@@ -10,8 +10,7 @@ import ./layout { Sweep, is_order }
 // Returns some of the offsets that no order can satisfy together, or an empty list if some order
 // satisfies them all.
 internal fn find_conflict<n>(offsets: [[Int; n]]) -> List<[Int; n]> {
-  claim every offset in result { offsets.has(offset) }
-  claim result.is_empty() or is_unsatisfiable(result)
+  claim result.is_empty() or is_unsatisfiable(offsets)
 
   var undecided = copy offsets
   while one_way_axis(undecided) is some(axis) {

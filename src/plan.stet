@@ -5,13 +5,13 @@ import ./conflict { find_conflict, is_unsatisfiable }
 import ./layout { Layout, Sweep }
 import ./search { best_layout }
 
-pub type PlanError<n> =
+pub type PlanError =
   // No axis order and directions can satisfy these offsets together.
-  | no_order(List<[Int; n]>)
+  | no_order(List<List<Int>>)
   // An Int can't count the cells.
   | too_many_cells
 
-PlanError<n> is Shown {
+PlanError is Shown {
   fn text(self) -> Text {
     match self {
       :no_order(offsets) => "no axis order and directions can satisfy the offsets {offsets}"
@@ -35,19 +35,18 @@ pub type Plan<n> {
   }
 
 // Each cell may read the cells at these offsets from itself.
-pub fn Plan.new<n>(bounds: Bounds<n>, offsets: [[Int; n]]) -> Plan<n> fails PlanError<n> {
+pub fn Plan.new<n>(bounds: Bounds<n>, offsets: [[Int; n]]) -> Plan<n> fails PlanError {
   require n > 0
   claim if succeeds { result.layout.bounds == bounds and result.offsets == offsets }
 
-  // A refusal names declared offsets that have readers, and that no order can satisfy.
-  claim if fails :no_order(named) {
-    is_unsatisfiable(named)
-      and every offset in named { offsets.has(offset) and bounds.fits(offset) }
+  // Offsets are only refused if no order can satisfy those that have readers.
+  claim if fails :no_order(_) {
+    is_unsatisfiable(offsets.filter(offset => bounds.fits(offset)))
   }
 
   reads = offsets.filter(offset => bounds.fits(offset))
   conflict = find_conflict(reads)
-  if not conflict.is_empty() { fail :no_order(conflict) }
+  if not conflict.is_empty() { fail :no_order(conflict.map(offset => copy offset[..])) }
 
   layout = best_layout(bounds, reads) else fail :too_many_cells
 

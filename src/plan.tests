@@ -31,7 +31,7 @@ test "with no offsets, only the latest value stays" {
 test "a refusal names the offsets that clash" {
   expect Plan.new(wide, [[-1, 0], [0, 1], [0, -1]]) fails :no_order([[0, 1], [0, -1]])
   expect Plan.new(wide, [[0, 0]]) fails :no_order([[0, 0]])
-  expect "{PlanError<1>.no_order([[1], [-1]])}"
+  expect "{PlanError.no_order([[1], [-1]])}"
     == "no axis order and directions can satisfy the offsets [[1], [-1]]"
 }
 
@@ -45,7 +45,7 @@ test "only a table that an Int can't count is too large" {
   expect plan.ring_size == Int.max_value() - 1
   expect Plan.new(Bounds { low: [1, 1], high: [1 << 32, 1 << 31] }, []) fails :too_many_cells
   expect Plan.new(Bounds { low: [Int.min_value()], high: [0] }, [[-1]]) fails :too_many_cells
-  expect "{PlanError<1>.too_many_cells}" == "the table has more than 9223372036854775807 cells"
+  expect "{PlanError.too_many_cells}" == "the table has more than 9223372036854775807 cells"
 }
 
 test "twenty axes are planned without trying every order" {
@@ -65,9 +65,9 @@ fn expect_best_plan<n>(shape: Shape<n>) {
   best = least_wait(shape.bounds, shape.offsets)
   plan = Plan.new(shape.bounds, shape.offsets) catch e {
     expect best is none
-    expect e is :no_order(conflict)
-      and conflict.all(offset => shape.offsets.has(offset))
-      and least_wait(shape.bounds, conflict) is none
+    :no_order(named) = e else panic("a small table has too many cells")
+    conflict = shape.offsets.filter(offset => named.any(listed => listed == offset[..]))
+    expect conflict.size == named.size and least_wait(shape.bounds, conflict) is none
     return
   }
 

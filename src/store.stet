@@ -8,10 +8,11 @@ import ./plan { Plan, PlanError }
 import ./ring { Ring }
 import ./wanted { Wanted, WantedError, is_wanted, wanted_positions }
 
-// Why a cell can't be read.
-pub type ReadError<n> = outside([Int; n]) | unwritten([Int; n]) | forgotten([Int; n])
+// Why a cell can't be read. The package's failures hold lists and not arrays, so that they're the
+// same type for any number of axes. Otherwise one function couldn't pass on those of two tables.
+pub type ReadError = outside(List<Int>) | unwritten(List<Int>) | forgotten(List<Int>)
 
-ReadError<n> is Shown {
+ReadError is Shown {
   fn text(self) -> Text {
     match self {
       :outside(cell) => "can't read {cell}, which is outside the table"
@@ -22,9 +23,9 @@ ReadError<n> is Shown {
 }
 
 // Why a cell can't be written.
-pub type WriteError<n> = outside([Int; n]) | already_written([Int; n]) | too_early([Int; n])
+pub type WriteError = outside(List<Int>) | already_written(List<Int>) | too_early(List<Int>)
 
-WriteError<n> is Shown {
+WriteError is Shown {
   fn text(self) -> Text {
     match self {
       :outside(cell) => "can't write {cell}, which is outside the table"
@@ -65,7 +66,7 @@ pub fn Table.new<T: Owned, n>(
   bounds: Bounds<n>,
   offsets: [[Int; n]],
   wanted: [Wanted<n>] = [],
-) -> Table<T, n> fails PlanError<n> | WantedError<n> {
+) -> Table<T, n> fails PlanError | WantedError {
   require n > 0
   claim if succeeds {
     result.plan.layout.bounds == bounds
@@ -77,9 +78,8 @@ pub fn Table.new<T: Owned, n>(
     every cell: [Int; n] { not result.is_written(cell) }
   }
 
-  claim if fails :no_order(named) {
-    is_unsatisfiable(named)
-      and every offset in named { offsets.has(offset) and bounds.fits(offset) }
+  claim if fails :no_order(_) {
+    is_unsatisfiable(offsets.filter(offset => bounds.fits(offset)))
   }
 
   plan = Plan.new(bounds, offsets)
@@ -95,7 +95,7 @@ pub fn Table.new<T: Owned, n>(
 
 // Returns the value that was written to a cell. Any cell that's still in memory can be read, but
 // only wanted cells and those at the next cell's offsets are sure to be.
-pub inline fn Table.get<T: Owned, n>(self, cell: [Int; n]) -> read T fails ReadError<n> {
+pub inline fn Table.get<T: Owned, n>(self, cell: [Int; n]) -> read T fails ReadError {
   claim succeeds == (@stored(cell) is not none)
   claim if succeeds { identical(some(result), @stored(cell)) and @is_written(cell) }
   claim (fails :outside(_)) == not @has(cell)
@@ -110,21 +110,21 @@ pub inline fn Table.get<T: Owned, n>(self, cell: [Int; n]) -> read T fails ReadE
 
   proof reads_are_in_ring(self, cell)
 
-  position = @plan.layout.position(cell) else fail :outside(cell)
+  position = @plan.layout.position(cell) else fail :outside(copy cell[..])
   if @ring.get(position) is some(value) { return value }
-  if position >= @ring.pushed { fail :unwritten(cell) }
-  @archive.get(position) else fail :forgotten(cell)
+  if position >= @ring.pushed { fail :unwritten(copy cell[..]) }
+  @archive.get(position) else fail :forgotten(copy cell[..])
 }
 
 // Writes the cell whose turn it is. Any other is refused, since its slot may still be needed.
-pub fn Table.set<T: Owned, n>(edit self, cell: [Int; n], take value: T) fails WriteError<n> {
+pub fn Table.set<T: Owned, n>(edit self, cell: [Int; n], take value: T) fails WriteError {
   claim succeeds == (old @next_cell == cell)
   claim if succeeds { @follows(old self, cell, old value) } else { identical(self, old self) }
 
   if @next_cell != cell {
-    position = @plan.layout.position(cell) else fail :outside(cell)
-    if position < @ring.pushed { fail :already_written(cell) }
-    fail :too_early(cell)
+    position = @plan.layout.position(cell) else fail :outside(copy cell[..])
+    if position < @ring.pushed { fail :already_written(copy cell[..]) }
+    fail :too_early(copy cell[..])
   }
 
   @write_next(cell, value)

@@ -11,22 +11,18 @@ pub type Wanted<n> =
   | block(Bounds<n>)
 
 // A table is refused for this, since the mistake would otherwise only show once it had been filled.
-pub type WantedError<n> = | not_in_table(Wanted<n>)
+pub type WantedError = | not_in_table(List<Int>)
 
-WantedError<n> is Shown {
+WantedError is Shown {
   fn text(self) -> Text {
-    :not_in_table(wanted) = self
-    match wanted {
-      :cell(cell) => "the wanted cell {cell} is outside the table"
-      :row(row) => "the wanted row {row} is outside the table"
-      :block(block) => "the wanted block from {block.low} to {block.high} reaches outside the table"
-    }
+    :not_in_table(cell) = self
+    "the wanted cell {cell} is outside the table"
   }
 }
 
 // The positions of all the wanted cells, in no particular order and perhaps with repeats.
 internal fn wanted_positions<n>(layout: Layout<n>, wanted: [Wanted<n>]) -> List<Int>
-    fails WantedError<n> {
+    fails WantedError {
   claim if succeeds {
     every position in result { position >= 0 }
   }
@@ -43,8 +39,8 @@ internal fn wanted_positions<n>(layout: Layout<n>, wanted: [Wanted<n>]) -> List<
   for part in wanted {
     block = part.as_block(layout.bounds)
     if block.is_empty() { continue }
-    if not layout.bounds.has(block.low) or not layout.bounds.has(block.high) {
-      fail :not_in_table(part)
+    for corner in [block.low, block.high] {
+      if not layout.bounds.has(corner) { fail :not_in_table(copy corner[..]) }
     }
 
     positions.append(layout.positions_in(block))
