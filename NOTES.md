@@ -11,4 +11,11 @@
 3. The rows and cells that I asked for can all be read at the end.
 4. My table is refused if no axis order and directions can satisfy its offsets, and it's never refused for its offsets if some can.
 5. Every cell gets exactly one turn, and a write that's refused changes nothing.
-6. The table holds no more than its ring and the cells that I asked for, and the ring is no larger than the offsets need.
+6. The table holds no more than its ring and the cells that I asked for, and the ring is no longer than the offsets need in the chosen order.
+
+## Other rules
+- An offset of all zeros is refused, since a cell can't read itself.
+- Bounds whose `high` is below their `low` on some axis have no cells. Such a table is finished from the start, and such a wanted block asks for nothing.
+- Any cell that's still in the ring can be read, even if no offset points to it.
+- The ring has at least one slot, so the cell that was just written can always be read.
+- If several orders need the same ring, lower axes go outside and sweeps ascend.
