@@ -25,6 +25,7 @@ internal fn find_conflict<n>(offsets: [[Int; n]]) -> List<[Int; n]> {
       any offset in undecided { not satisfies(order, offset) }
     }
   } by {
+    // What is left is balanced, since no axis goes just one way.
     no_way_through(undecided, order, 0)
   }
 

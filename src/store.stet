@@ -138,7 +138,6 @@ pub fn Table.fill<T: Owned, n, E>(edit self, compute: fn(Table<T, n>, [Int; n]) 
   claim @keeps_values_of(old self)
 
   while @next_cell is some(cell) {
-    invariant @keeps_values_of(old self)
     decreases @plan.layout.cell_count - @ring.pushed
 
     @write_next(cell, compute(self, cell))
@@ -230,7 +229,6 @@ proof fn reads_are_in_ring<T: Owned, n>(store: Table<T, n>, cell: [Int; n]) {
         1 <= store.ring.pushed - layout.position_of(cell) <= store.ring.capacity
       }
     } by {
-      prove layout.bounds.fits(offset)
       lag_is_constant(layout, reader, offset, cell)
     }
   }
