@@ -1,7 +1,26 @@
-// This file is only here for its proofs. It also has the package's claims proved for a table of
-// Text with four axes.
+// This file is only here for its proofs. A generic function is proved just for the types and sizes
+// that it's called with, so the calls here decide which tables README.md can name.
 
 import ./folded { Bounds, Table, Wanted }
+
+pub data Request<n> { bounds: Bounds<n>, offsets: List<[Int; n]>, wanted: List<Wanted<n>> }
+
+// Has the package's claims proved for tables of Int with 1, 2, 3 and 16 axes. The laws below do the
+// same for Text with 4.
+pub fn use_int_tables(one: Request<1>, two: Request<2>, three: Request<3>, sixteen: Request<16>) {
+  use_every_call(one)
+  use_every_call(two)
+  use_every_call(three)
+  use_every_call(sixteen)
+}
+
+fn use_every_call<n>(request: Request<n>) {
+  var cells = Table<Int, n>.new(request.bounds, request.offsets, request.wanted)
+  cells.set(request.bounds.low, 0)
+  cells.fill((done, _) => done.get(request.bounds.low))
+  _ = cells.get(request.bounds.high)
+  _ = cells.stored_count()
+}
 
 pub data Write { cell: [Int; 4], value: Text }
 
