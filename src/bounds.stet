@@ -32,8 +32,20 @@ internal fn Bounds.fits<n>(self, offset: [Int; n]) -> Bool {
   every axis in 0..n { -@extent(axis) < offset[axis] < @extent(axis) }
 }
 
-// The package's other claims call the functions above, so these say what those have to mean. Don't
-// write the code in terms of them, or one slip would change both.
+// How many cells there are. That can be too many for an Int.
+pub spec fn Bounds.volume<n>(self) -> Int { @partial_volume(n) }
+
+internal spec fn Bounds.partial_volume<n>(self, axes: Int) -> Int {
+  require 0 <= axes <= n
+  claim result >= 0
+  claim (result == 0) == any axis in 0..axes { @high[axis] < @low[axis] }
+
+  if axes == 0 { return 1 }
+  @partial_volume(axes - 1) * max(@high[axes - 1] - @low[axes - 1] + 1, 0)
+}
+
+// The package's other claims call `has`, `is_empty` and `fits`, so these say what those have to
+// mean. Don't write the code in terms of them, or one slip would change both.
 
 // The cell isn't past either end of any axis.
 spec fn Bounds.spans<n>(self, cell: [Int; n]) -> Bool {

@@ -43,16 +43,20 @@ internal fn is_order<n>(order: [Sweep; n]) -> Bool {
 internal fn Layout.of<n>(bounds: Bounds<n>, order: [Sweep; n]) -> Layout<n>? {
   require is_order(order)
   claim if result is some(layout) { layout.bounds == bounds and layout.order == order }
+  claim if result is some(layout) { layout.cell_count == bounds.volume() }
+  claim (result is none) == (bounds.volume() > Int.max_value())
 
   var start = bounds.low, strides = [0; n], cell_count = 1
   if bounds.is_empty() {
     return Layout { bounds, order, cell_count: 0, start, strides }
   }
 
+  proof pass_within_volume(bounds, order, 0)
   for level in reverse 0..n {
     invariant cell_count == pass_size(bounds, order, level)
     invariant every inner in level..n { is_laid_out(bounds, order, inner, start, strides) }
 
+    proof pass_within_volume(bounds, order, level)
     axis = order[level].axis
     (start[axis], strides[axis]) = match order[level].direction {
       :ascending => (bounds.low[axis], cell_count)

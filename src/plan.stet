@@ -44,6 +44,10 @@ pub fn Plan.new<n>(bounds: Bounds<n>, offsets: [[Int; n]]) -> Plan<n> fails Plan
     is_unsatisfiable(offsets.filter(offset => bounds.fits(offset)))
   }
 
+  // The size is only refused if an Int can't count the cells.
+  claim if fails :too_many_cells { bounds.volume() > Int.max_value() }
+  claim if succeeds { result.cell_count() == bounds.volume() }
+
   reads = offsets.filter(offset => bounds.fits(offset))
   conflict = find_conflict(reads)
   if not conflict.is_empty() { fail :no_order(conflict.map(offset => copy offset[..])) }

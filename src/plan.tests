@@ -48,6 +48,34 @@ test "only a table that an Int can't count is too large" {
   expect "{PlanError.too_many_cells}" == "the table has more than 9223372036854775807 cells"
 }
 
+// Each axis has two coordinates, except the last.
+fn long_box<n>(last_extent: Int) -> Bounds<n> {
+  require n > 0
+
+  var high = [2; n]
+  high[n - 1] = last_extent
+  Bounds { low: [1; n], high }
+}
+
+fn expect_exact_size_limit<n>() {
+  require 1 < n < 63
+
+  too_long = 1 << (64 - n)
+  expect Plan.new(long_box<n>(too_long - 1), []).cell_count() == (too_long - 1) << (n - 1)
+  expect Plan.new(long_box<n>(too_long), []) fails :too_many_cells
+}
+
+test "the limit on cells is the same for any number of axes" {
+  expect_exact_size_limit<2>()
+  expect_exact_size_limit<3>()
+  expect_exact_size_limit<4>()
+  expect_exact_size_limit<5>()
+  expect_exact_size_limit<6>()
+  expect_exact_size_limit<7>()
+  expect_exact_size_limit<8>()
+  expect_exact_size_limit<16>()
+}
+
 test "twenty axes are planned without trying every order" {
   var high = [1; 20], offsets = List<[Int; 20]>()
   high[13] = 99

@@ -11,7 +11,11 @@ const max_searched_axes = 6
 // The offsets have to fit the bounds, and have no conflict. Returns none if an Int can't count the
 // cells. If several orders tie, this prefers lower axes on the outside, and ascending sweeps.
 internal fn best_layout<n>(bounds: Bounds<n>, offsets: [[Int; n]]) -> Layout<n>? {
-  claim if result is some(layout) { layout.bounds == bounds }
+  claim if result is some(layout) {
+    layout.bounds == bounds and layout.cell_count == bounds.volume()
+  }
+
+  claim (result is none) == (bounds.volume() > Int.max_value())
 
   best_completion(bounds, offsets, [Sweep { axis: 0, direction: :ascending }; n], 0)
 }
@@ -25,7 +29,11 @@ fn best_completion<n>(
 ) -> Layout<n>? {
   require n > 0, level <= n
   decreases n - level
-  claim if result is some(layout) { layout.bounds == bounds }
+  claim if result is some(layout) {
+    layout.bounds == bounds and layout.cell_count == bounds.volume()
+  }
+
+  claim (result is none) == (bounds.volume() > Int.max_value())
 
   if level == n { return Layout.of(bounds, order) }
 

@@ -82,6 +82,8 @@ pub fn Table.new<T: Owned, n>(
     is_unsatisfiable(offsets.filter(offset => bounds.fits(offset)))
   }
 
+  claim if fails :too_many_cells { bounds.volume() > Int.max_value() }
+
   plan = Plan.new(bounds, offsets)
   archive = Archive<T>.new(wanted_positions(plan.layout, wanted))
   Table {

@@ -76,3 +76,75 @@ proof fn never_before_start<n>(layout: Layout<n>, axis: Size, at: Int) {
   require layout.bounds.low[axis] <= at <= layout.bounds.high[axis]
   claim (at - layout.start[axis]) * layout.strides[axis] >= 0
 }
+
+// The outermost pass visits every cell, whatever the order, and no pass is longer.
+proof fn pass_within_volume<n>(bounds: Bounds<n>, order: [Sweep; n], level: Size) {
+  require is_order(order), not bounds.is_empty(), level <= n
+  decreases level
+  claim pass_size(bounds, order, level) <= bounds.volume()
+  claim if level == 0 { pass_size(bounds, order, level) == bounds.volume() }
+
+  if level == 0 {
+    pass_is_swept_volume(bounds, order, 0)
+    all_axes_are_swept(bounds, order, n)
+  } else {
+    pass_within_volume(bounds, order, level - 1)
+  }
+}
+
+// The product of the extents of those of the first few axes that are swept from this level inward.
+spec fn swept_volume<n>(bounds: Bounds<n>, order: [Sweep; n], level: Int, axes: Int) -> Int {
+  require 0 <= level <= n, 0 <= axes <= n
+  decreases axes
+  claim if level == n { result == 1 }
+
+  if axes == 0 { return 1 }
+  axis = axes - 1
+  rest = swept_volume(bounds, order, level, axis)
+  if any inner in level..n { order[inner].axis == axis } {
+    rest * (bounds.high[axis] - bounds.low[axis] + 1)
+  } else {
+    rest
+  }
+}
+
+proof fn pass_is_swept_volume<n>(bounds: Bounds<n>, order: [Sweep; n], level: Size) {
+  require is_order(order), not bounds.is_empty(), level <= n
+  decreases n - level
+  claim pass_size(bounds, order, level) == swept_volume(bounds, order, level, n)
+
+  if level < n {
+    pass_is_swept_volume(bounds, order, level + 1)
+    one_more_sweep(bounds, order, level, n)
+  }
+}
+
+proof fn one_more_sweep<n>(bounds: Bounds<n>, order: [Sweep; n], level: Size, axes: Size) {
+  require is_order(order), level < n, axes <= n
+  decreases axes
+
+  spec axis = order[level].axis
+  spec inner = swept_volume(bounds, order, level + 1, axes)
+  claim swept_volume(bounds, order, level, axes)
+    == if axis < axes { (bounds.high[axis] - bounds.low[axis] + 1) * inner } else { inner }
+
+  if axes > 0 { one_more_sweep(bounds, order, level, axes - 1) }
+}
+
+proof fn all_axes_are_swept<n>(bounds: Bounds<n>, order: [Sweep; n], axes: Size) {
+  require is_order(order), not bounds.is_empty(), axes <= n
+  decreases axes
+  claim swept_volume(bounds, order, 0, axes) == bounds.partial_volume(axes)
+
+  if axes > 0 {
+    all_axes_are_swept(bounds, order, axes - 1)
+    has_a_level(order, axes - 1)
+  }
+}
+
+internal proof fn has_a_level<n>(order: [Sweep; n], axis: Size) {
+  require is_order(order), axis < n
+  claim any level in 0..n { order[level].axis == axis }
+
+  prove order.any(sweep => sweep.axis == axis)
+}
