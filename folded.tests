@@ -1,5 +1,7 @@
 import random
-import ./src/model { Shape, cells_in_order, is_wanted, moved, random_shape, random_wanted }
+import ./src/model {
+  Shape, cells_in_order, has_order, is_wanted, moved, random_shape, random_wanted,
+}
 
 fn fibonacci_table(last: Int) -> Table<Int, 1> {
   Table.new(Bounds { low: [0], high: [last] }, [[-1], [-2]])
@@ -136,7 +138,11 @@ test "values needn't be copyable" {
 // written at every turn.
 fn expect_safe_table<n>(shape: Shape<n>, edit rng: random.Rng) {
   wanted = random_wanted(edit rng, shape.bounds)
-  var names = Table<Text, n>.new(shape.bounds, shape.offsets, wanted) catch :no_order(_) { return }
+  var names = Table<Text, n>.new(shape.bounds, shape.offsets, wanted) catch :no_order(_) {
+    expect not has_order(shape.bounds, shape.offsets)
+    return
+  }
+
   cells = cells_in_order(shape.bounds, names.plan.order())
   for turn in 0..=cells.size {
     var readable = 0

@@ -5,28 +5,60 @@
 // point both ways along it. It then decides those that move along it, which only makes the other
 // axes easier.
 
-import ./layout { Sweep, is_order }
+part proofs/conflict
+
+import ./layout { Sweep, has_a_level, is_order }
 
 // Returns some of the offsets that no order can satisfy together, or an empty list if some order
 // satisfies them all.
 internal fn find_conflict<n>(offsets: [[Int; n]]) -> List<[Int; n]> {
-  claim result.is_empty() or is_unsatisfiable(offsets)
+  claim result.is_empty() == is_satisfiable(offsets)
+  claim every offset in result { offsets.has(offset) }
+  claim result.is_empty() or not is_satisfiable(result)
 
+  // The proof makes an order of the axes that are found, from the outside in.
+  spec var order = plain_order<n>()
+  spec var level = 0
   var undecided = copy offsets
   while one_way_axis(undecided) is some(axis) {
-    invariant every offset in undecided { offsets.has(offset) }
+    invariant is_order(order) and 0 <= level <= n
+    invariant every offset in undecided {
+      offsets.has(offset) and is_undecided(order, level, offset)
+    }
+
+    invariant every offset in offsets { undecided.has(offset) or is_decided(order, level, offset) }
     decreases undecided.size
 
+    spec sweep = Sweep {
+      axis,
+      direction: if undecided.any(offset => offset[axis] < 0) { :ascending } else { :descending },
+    }
+
+    proof has_a_level(order, axis)
+    spec longer = with_sweep(order, level, sweep)
+    prove every offset in offsets {
+      is_decided(longer, level + 1, offset)
+          == (is_decided(order, level, offset)
+            or (is_undecided(order, level, offset) and points_back(sweep, offset[axis])))
+        and is_undecided(longer, level + 1, offset)
+          == (is_undecided(order, level, offset) and offset[axis] == 0)
+    } by {
+      one_more_level(order, longer, level, offset)
+    }
+
+    spec order = longer
+    spec level += 1
     undecided.retain(offset => offset[axis] == 0)
   }
 
-  prove every order: [Sweep; n] {
-    if is_order(order) and not undecided.is_empty() {
-      any offset in undecided { not satisfies(order, offset) }
+  proof {
+    if undecided.is_empty() {
+      prove satisfies_all(order, offsets)
+    } else {
+      // What is left is balanced, since no axis goes just one way.
+      balanced_offsets_clash(undecided, undecided)
+      balanced_offsets_clash(undecided, offsets)
     }
-  } by {
-    // What is left is balanced, since no axis goes just one way.
-    no_way_through(undecided, order, 0)
   }
 
   undecided
@@ -35,7 +67,9 @@ internal fn find_conflict<n>(offsets: [[Int; n]]) -> List<[Int; n]> {
 // Finds an axis that some offsets move along, all in the same direction.
 fn one_way_axis<n>(offsets: [[Int; n]]) -> Size? {
   claim if result is some(axis) {
-    axis < n and any offset in offsets { offset[axis] != 0 }
+    axis < n
+      and (any offset in offsets { offset[axis] < 0 })
+        != (any offset in offsets { offset[axis] > 0 })
   } else {
     is_balanced(offsets)
   }
@@ -59,43 +93,21 @@ internal spec fn satisfies<n>(order: [Sweep; n], offset: [Int; n]) -> Bool {
   }
 }
 
-spec fn points_back(sweep: Sweep, distance: Int) -> Bool {
+internal spec fn points_back(sweep: Sweep, distance: Int) -> Bool {
   if sweep.direction is :ascending { distance < 0 } else { distance > 0 }
 }
 
-internal spec fn is_unsatisfiable<n>(offsets: [[Int; n]]) -> Bool {
-  every order: [Sweep; n] {
-    if is_order(order) {
-      any offset in offsets { not satisfies(order, offset) }
-    }
-  }
+internal spec fn satisfies_all<n>(order: [Sweep; n], offsets: [[Int; n]]) -> Bool {
+  is_order(order) and every offset in offsets { satisfies(order, offset) }
+}
+
+internal spec fn is_satisfiable<n>(offsets: [[Int; n]]) -> Bool {
+  any order: [Sweep; n] { satisfies_all(order, offsets) }
 }
 
 // Along each axis, the offsets point both ways or not at all.
-spec fn is_balanced<n>(offsets: [[Int; n]]) -> Bool {
+internal spec fn is_balanced<n>(offsets: [[Int; n]]) -> Bool {
   every axis in 0..n {
     (any offset in offsets { offset[axis] < 0 }) == (any offset in offsets { offset[axis] > 0 })
-  }
-}
-
-// The outermost sweep that any balanced offset moves along has one that points ahead of it.
-proof fn no_way_through<n>(offsets: [[Int; n]], order: [Sweep; n], level: Size) {
-  require is_order(order), is_balanced(offsets), not offsets.is_empty(), level <= n
-  require every offset in offsets {
-    every outer in 0..level { offset[order[outer].axis] == 0 }
-  }
-
-  decreases n - level
-  claim any offset in offsets { not satisfies(order, offset) }
-
-  if level == n {
-    // The offset is 0 on every axis, so its reader reads itself.
-    prove not satisfies(order, offsets[0])
-  } else if offsets.find_where(offset => points_back(order[level], -offset[order[level].axis]))
-      is some(index) {
-    // No outer sweep decides this offset, and this sweep has yet to reach its cell.
-    prove not satisfies(order, offsets[index])
-  } else {
-    no_way_through(offsets, order, level + 1)
   }
 }

@@ -81,6 +81,32 @@ pub fn least_wait<n>(bounds: Bounds<n>, offsets: [[Int; n]]) -> Int? {
   all_orders<n>().filter_map(order => longest_wait(bounds, order, offsets)).min()
 }
 
+// Whether some order works, for more axes than `least_wait` can try. It finds every set of axes
+// that can be the outer ones, as a number with a bit for each.
+pub fn has_order<n>(bounds: Bounds<n>, offsets: [[Int; n]]) -> Bool {
+  reads = with_readers(bounds, offsets)
+  var can_be_outer = List.filled(1 << n, false)
+  can_be_outer[0] = not reads.has([0; n])
+  for outer in 0..1 << n {
+    if not can_be_outer[outer] { continue }
+    left =
+      reads.filter(offset => every axis in 0..n { (outer >> axis) & 1 == 0 or offset[axis] == 0 })
+    for axis in 0..n {
+      if left.all(offset => offset[axis] <= 0) or left.all(offset => offset[axis] >= 0) {
+        can_be_outer[outer | (1 << axis)] = true
+      }
+    }
+  }
+
+  can_be_outer[(1 << n) - 1]
+}
+
+fn with_readers<n>(bounds: Bounds<n>, offsets: [[Int; n]]) -> List<[Int; n]> {
+  offsets.filter(offset => every axis in 0..n {
+    offset[axis].abs() <= bounds.high[axis] - bounds.low[axis]
+  })
+}
+
 pub data Shape<n> { bounds: Bounds<n>, offsets: List<[Int; n]> }
 
 // A small table with up to five offsets. Some of those clash, and some are too long to have a

@@ -1,7 +1,7 @@
 // Works out how a table will be folded, without making one.
 
 import ./bounds { Bounds }
-import ./conflict { find_conflict, is_unsatisfiable }
+import ./conflict { find_conflict, is_satisfiable }
 import ./layout { Layout, Sweep }
 import ./search { best_layout }
 
@@ -39,9 +39,15 @@ pub fn Plan.new<n>(bounds: Bounds<n>, offsets: [[Int; n]]) -> Plan<n> fails Plan
   require n > 0
   claim if succeeds { result.layout.bounds == bounds and result.offsets == offsets }
 
-  // Offsets are only refused if no order can satisfy those that have readers.
-  claim if fails :no_order(_) {
-    is_unsatisfiable(offsets.filter(offset => bounds.fits(offset)))
+  // Offsets are refused exactly when no order can satisfy those that have readers.
+  claim (fails :no_order(_)) == not is_satisfiable(offsets.filter(offset => bounds.fits(offset)))
+
+  // The offsets that a refusal names were declared, and clash by themselves.
+  claim if fails :no_order(named) {
+    (every listed in named { offsets.any(offset => offset[..] == listed) })
+      and not is_satisfiable(
+        offsets.filter(offset => bounds.fits(offset) and named.any(listed => listed == offset[..]))
+      )
   }
 
   // The size is only refused if an Int can't count the cells.

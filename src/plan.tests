@@ -1,5 +1,5 @@
 import random
-import ./model { Shape, down, least_wait, longest_wait, random_shape, up }
+import ./model { Shape, down, has_order, least_wait, longest_wait, random_shape, up }
 
 const wide = Bounds { low: [1, 1], high: [10, 1000] }
 
@@ -91,6 +91,7 @@ test "twenty axes are planned without trying every order" {
 
 fn expect_best_plan<n>(shape: Shape<n>) {
   best = least_wait(shape.bounds, shape.offsets)
+  expect has_order(shape.bounds, shape.offsets) == (best is not none)
   plan = Plan.new(shape.bounds, shape.offsets) catch e {
     expect best is none
     :no_order(named) = e else panic("a small table has too many cells")
@@ -115,10 +116,34 @@ test "the same holds with four axes" {
   expect_best_plan(random_shape<4>(edit rng, 3))
 }
 
-test "with too many axes to try every order, the chosen one still works" {
-  var rng = random.new(u64(each(0..40)))
-  shape = random_shape<8>(edit rng, 2)
-  plan = Plan.new(shape.bounds, shape.offsets) catch :no_order(_) { return }
+fn expect_working_plan<n>(shape: Shape<n>) {
+  plan = Plan.new(shape.bounds, shape.offsets) catch :no_order(named) {
+    conflict = shape.offsets.filter(offset => named.any(listed => listed == offset[..]))
+    expect conflict.size == named.size and not has_order(shape.bounds, conflict)
+    return
+  }
+
   expect longest_wait(shape.bounds, plan.order(), shape.offsets) is some(wait)
     and plan.ring_size == max(wait, 1)
+}
+
+test "with five to eight axes, a plan works, or is refused for offsets that do clash" {
+  var rng = random.new(u64(each(0..40)))
+  expect_working_plan(random_shape<8>(edit rng, 2))
+  expect_working_plan(random_shape<7>(edit rng, 2))
+  expect_working_plan(random_shape<6>(edit rng, 2))
+  expect_working_plan(random_shape<5>(edit rng, 3))
+}
+
+test "offsets that chase each other round eight axes are refused, until any one is left out" {
+  bounds = Bounds { low: [0; 8], high: [1; 8] }
+  var offsets = List.filled_by(8, axis => {
+    var offset = [0; 8]
+    (offset[axis], offset[(axis + 1) % 8]) = (1, -1)
+    offset
+  })
+
+  expect Plan.new(bounds, offsets) fails :no_order(named) and named.size == 8
+  offsets.remove(each(0..8))
+  expect longest_wait(bounds, Plan.new(bounds, offsets).order(), offsets) is not none
 }

@@ -2,7 +2,7 @@
 
 import ./archive { Archive }
 import ./bounds { Bounds }
-import ./conflict { is_unsatisfiable }
+import ./conflict { is_satisfiable }
 import ./layout { lag_is_constant, positions_differ }
 import ./plan { Plan, PlanError }
 import ./ring { Ring }
@@ -78,10 +78,7 @@ pub fn Table.new<T: Owned, n>(
     every cell: [Int; n] { not result.is_written(cell) }
   }
 
-  claim if fails :no_order(_) {
-    is_unsatisfiable(offsets.filter(offset => bounds.fits(offset)))
-  }
-
+  claim (fails :no_order(_)) == not is_satisfiable(offsets.filter(offset => bounds.fits(offset)))
   claim if fails :too_many_cells { bounds.volume() > Int.max_value() }
 
   plan = Plan.new(bounds, offsets)
