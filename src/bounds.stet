@@ -27,6 +27,7 @@ internal fn Bounds.extent<n>(self, axis: Size) -> i128 {
 // Whether some two cells are this far apart. If not, the offset never leads to a read.
 internal fn Bounds.fits<n>(self, offset: [Int; n]) -> Bool {
   claim result == @has_reader(offset)
+  claim result == every axis in 0..n { offset[axis].abs() <= @high[axis] - @low[axis] }
 
   proof reader_of_short_offset(self, offset)
   every axis in 0..n { -@extent(axis) < offset[axis] < @extent(axis) }

@@ -7,7 +7,7 @@
 
 part proofs/conflict
 
-import ./layout { Sweep, has_a_level, is_order }
+import ./layout { Sweep, has_a_level, is_order, plain_order, with_sweep }
 
 // Returns some of the offsets that no order can satisfy together, or an empty list if some order
 // satisfies them all.

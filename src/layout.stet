@@ -4,6 +4,7 @@
 part proofs/layout
 
 import ./bounds { Bounds }
+import ./conflict { is_undecided, points_back, satisfies }
 
 pub type Direction = ascending | descending
 
@@ -37,6 +38,37 @@ internal fn is_order<n>(order: [Sweep; n]) -> Bool {
     and every inner in 0..n {
       every outer in 0..inner { order[outer].axis != order[inner].axis }
     }
+}
+
+// The first axis is the outermost, and every sweep ascends.
+internal fn plain_order<n>() -> [Sweep; n] {
+  claim is_order(result)
+  claim never panics
+
+  var order = [Sweep { axis: 0, direction: :ascending }; n]
+  for axis in 0..n {
+    invariant every earlier in 0..axis { order[earlier].axis == earlier }
+
+    order[axis] = Sweep { axis, direction: :ascending }
+  }
+
+  order
+}
+
+// Puts a sweep at this level, and moves the one that was there to where the sweep's axis was.
+internal fn with_sweep<n>(order: [Sweep; n], level: Size, sweep: Sweep) -> [Sweep; n] {
+  proved require is_order(order), level < n, sweep.axis < n
+  proved require every outer in 0..level { order[outer].axis != sweep.axis }
+  claim is_order(result) and result[level] == sweep
+  claim every outer in 0..level { result[outer] == order[outer] }
+  claim never panics
+
+  proof has_a_level(order, sweep.axis)
+  from = order.find_where(other => other.axis == sweep.axis) else panic("an order has every axis")
+  var swapped = order
+  swapped[from] = order[level]
+  swapped[level] = sweep
+  swapped
 }
 
 // Returns none if an Int can't count the cells.
@@ -120,9 +152,16 @@ internal fn Layout.positions_in<n>(self, block: Bounds<n>) -> List<Int> {
 internal fn Layout.lag<n>(self, offset: [Int; n]) -> Int {
   require @bounds.fits(offset)
   claim result == @lag_of(offset)
+  claim never panics
 
   var lag = 0
-  for axis in 0..n { lag -= offset[axis] * @strides[axis] }
+  for axis in 0..n {
+    invariant lag == @partial_lag(offset, axis)
+
+    proof partial_lag_is_small(self, offset, axis)
+    lag -= offset[axis] * @strides[axis]
+  }
+
   lag
 }
 
@@ -192,8 +231,12 @@ spec fn Layout.partial_position<n>(self, cell: [Int; n], axes: Int) -> Int {
   range_list(0, axes).sum(axis => (cell[axis] - @start[axis]) * @strides[axis])
 }
 
-internal spec fn Layout.lag_of<n>(self, offset: [Int; n]) -> Int {
-  -range_list(0, n).sum(axis => offset[axis] * @strides[axis])
+internal spec fn Layout.lag_of<n>(self, offset: [Int; n]) -> Int { @partial_lag(offset, n) }
+
+spec fn Layout.partial_lag<n>(self, offset: [Int; n], axes: Int) -> Int {
+  require 0 <= axes <= n
+
+  -range_list(0, axes).sum(axis => offset[axis] * @strides[axis])
 }
 
 // How many cells one pass of the sweep at this level visits.

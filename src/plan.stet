@@ -2,7 +2,7 @@
 
 import ./bounds { Bounds }
 import ./conflict { find_conflict, is_satisfiable }
-import ./layout { Layout, Sweep }
+import ./layout { Layout, Sweep, satisfied_means_earlier }
 import ./search { best_layout }
 
 pub type PlanError =
@@ -54,6 +54,9 @@ pub fn Plan.new<n>(bounds: Bounds<n>, offsets: [[Int; n]]) -> Plan<n> fails Plan
   claim if fails :too_many_cells { bounds.volume() > Int.max_value() }
   claim if succeeds { result.cell_count() == bounds.volume() }
 
+  // So any other request gets a plan. The search recurses just once for each axis.
+  claim never panics except ["deep recursion"]
+
   reads = offsets.filter(offset => bounds.fits(offset))
   conflict = find_conflict(reads)
   if not conflict.is_empty() { fail :no_order(conflict.map(offset => copy offset[..])) }
@@ -67,7 +70,10 @@ pub fn Plan.new<n>(bounds: Bounds<n>, offsets: [[Int; n]]) -> Plan<n> fails Plan
     invariant ring_size >= 1
       and every earlier in reads[..index] { 1 <= layout.lag_of(earlier) <= ring_size }
 
+    proof satisfied_means_earlier(layout, offset)
     lag = layout.lag(offset)
+
+    // The proofs rule this out, but only for the numbers of axes that they're checked for.
     if lag < 1 {
       panic("the search chose an order that reads a cell before it's written")
     }

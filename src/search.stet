@@ -1,23 +1,27 @@
 // Looks for the order in which values wait least for their readers. A plan checks the order that
 // it's given, so a mistake here can't make a table unsafe.
 
+part proofs/search
+
 import ./bounds { Bounds }
-import ./layout { Layout, Sweep }
+import ./conflict {
+  balanced_offsets_clash, is_balanced, is_decided, is_satisfiable, is_undecided, one_more_level,
+  points_back, satisfies_all,
+}
+import ./layout { Layout, Sweep, has_a_level, is_order, plain_order, with_sweep }
 
 // Six axes have 46,080 orders, and each further axis has at least 14 times as many. So in a table
 // with more axes than this, the outer ones are chosen by a rule of thumb.
 const max_searched_axes = 6
 
-// The offsets have to fit the bounds, and have no conflict. Returns none if an Int can't count the
-// cells. If several orders tie, this prefers lower axes on the outside, and ascending sweeps.
+// Returns none if an Int can't count the cells. If several orders tie, this prefers lower axes on
+// the outside, and ascending sweeps.
 internal fn best_layout<n>(bounds: Bounds<n>, offsets: [[Int; n]]) -> Layout<n>? {
-  claim if result is some(layout) {
-    layout.bounds == bounds and layout.cell_count == bounds.volume()
-  }
-
+  proved require n > 0, is_satisfiable(offsets), every offset in offsets { bounds.fits(offset) }
   claim (result is none) == (bounds.volume() > Int.max_value())
+  claim if result is some(layout) { works_for(layout, bounds, offsets) }
 
-  best_completion(bounds, offsets, [Sweep { axis: 0, direction: :ascending }; n], 0)
+  best_completion(bounds, offsets, plain_order<n>(), 0)
 }
 
 // The best layout whose order begins with the first `level` sweeps of this one.
@@ -27,26 +31,35 @@ fn best_completion<n>(
   order: [Sweep; n],
   level: Size,
 ) -> Layout<n>? {
-  require n > 0, level <= n
+  proved require n > 0, is_satisfiable(offsets), every offset in offsets { bounds.fits(offset) }
+  proved require level <= n, is_order(order), begins_well(order, level, offsets)
   decreases n - level
-  claim if result is some(layout) {
-    layout.bounds == bounds and layout.cell_count == bounds.volume()
+  claim (result is none) == (bounds.volume() > Int.max_value())
+  claim if result is some(layout) { works_for(layout, bounds, offsets) }
+  claim never panics except ["deep recursion"]
+
+  if level == n {
+    proof nothing_is_left_undecided(order, offsets)
+    return Layout.of(bounds, order)
   }
 
-  claim (result is none) == (bounds.volume() > Int.max_value())
-
-  if level == n { return Layout.of(bounds, order) }
-
+  proof some_sweep_comes_next(order, level, offsets)
   var choices = next_sweeps(offsets, order[..level])
   if n - level > max_searched_axes {
     choices.sort_by(sweep => share_read(bounds, offsets, sweep.axis))
     choices.truncate(1)
   }
 
+  prove not choices.is_empty()
+  prove every sweep in choices { may_come_next(offsets, order[..level], sweep) }
   var layouts = List<Layout<n>>()
-  for sweep in choices {
-    var longer = order
-    longer[level] = sweep
+  for index, sweep in choices {
+    invariant layouts.size == index
+    invariant index == 0 or bounds.volume() <= Int.max_value()
+    invariant every layout in layouts { works_for(layout, bounds, offsets) }
+
+    longer = with_sweep(order, level, sweep)
+    proof still_begins_well(order, longer, level, offsets)
     layouts.push(try best_completion(bounds, offsets, longer, level + 1))
   }
 
@@ -56,11 +69,18 @@ fn best_completion<n>(
 
 // The sweeps that can go just inside `outer`.
 fn next_sweeps<n>(offsets: [[Int; n]], outer: [Sweep]) -> List<Sweep> {
-  require n > 0
+  proved require n > 0, every sweep in outer { sweep.axis < n }
+  claim every sweep: Sweep { result.has(sweep) == may_come_next(offsets, outer, sweep) }
+  claim never panics
 
   undecided = offsets.filter(offset => outer.all(sweep => offset[sweep.axis] == 0))
   var sweeps = List<Sweep>()
   for axis in 0..n {
+    invariant sweeps.size <= 2 * axis
+    invariant every sweep: Sweep {
+      sweeps.has(sweep) == (sweep.axis < axis and may_come_next(offsets, outer, sweep))
+    }
+
     if outer.any(sweep => sweep.axis == axis) { continue }
     if undecided.all(offset => offset[axis] <= 0) {
       sweeps.push(Sweep { axis, direction: :ascending })
@@ -86,4 +106,10 @@ fn share_read<n>(bounds: Bounds<n>, offsets: [[Int; n]], axis: Size) -> F64 {
 
 fn longest_lag<n>(layout: Layout<n>, offsets: [[Int; n]]) -> Int {
   offsets.map(offset => layout.lag(offset)).max() else 0
+}
+
+internal spec fn works_for<n>(layout: Layout<n>, bounds: Bounds<n>, offsets: [[Int; n]]) -> Bool {
+  layout.bounds == bounds
+    and layout.cell_count == bounds.volume()
+    and satisfies_all(layout.order, offsets)
 }

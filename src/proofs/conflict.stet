@@ -18,32 +18,6 @@ internal spec fn is_decided<n>(order: [Sweep; n], level: Int, offset: [Int; n]) 
   }
 }
 
-internal spec fn plain_order<n>() -> [Sweep; n] {
-  claim is_order(result)
-
-  var order = [Sweep { axis: 0, direction: :ascending }; n]
-  for axis in 0..n {
-    invariant every earlier in 0..axis { order[earlier].axis == earlier }
-    order[axis] = Sweep { axis, direction: :ascending }
-  }
-
-  order
-}
-
-// Puts a sweep at this level, and moves the one that was there to where the sweep's axis was.
-internal spec fn with_sweep<n>(order: [Sweep; n], level: Int, sweep: Sweep) -> [Sweep; n] {
-  require is_order(order), 0 <= level < n, sweep.axis < n
-  require every outer in 0..level { order[outer].axis != sweep.axis }
-  claim is_order(result) and result[level] == sweep
-  claim every outer in 0..level { result[outer] == order[outer] }
-
-  from = order.find_where(other => other.axis == sweep.axis) else return order
-  var swapped = order
-  swapped[from] = order[level]
-  swapped[level] = sweep
-  swapped
-}
-
 internal proof fn one_more_level<n>(
   order: [Sweep; n],
   longer: [Sweep; n],

@@ -148,3 +148,87 @@ internal proof fn has_a_level<n>(order: [Sweep; n], axis: Size) {
 
   prove order.any(sweep => sweep.axis == axis)
 }
+
+// An offset that only moves along the sweeps from this level inward spans less than one pass of
+// them. So the outermost sweep that it moves along decides whether it points to an earlier cell.
+proof fn lag_within_a_pass<n>(layout: Layout<n>, offset: [Int; n], level: Size) {
+  require layout.bounds.fits(offset), level <= n, is_undecided(layout.order, level, offset)
+  decreases n - level
+
+  spec pass = pass_size(layout.bounds, layout.order, level)
+  claim -pass < layout.lag_of(offset) < pass
+  claim (layout.lag_of(offset) >= 1) == satisfies(layout.order, offset)
+
+  if level < n {
+    sweep = layout.order[level]
+    inner = with_coordinate(offset, sweep.axis, 0)
+    lag_along_one_axis(layout, inner, offset, sweep.axis)
+    lag_within_a_pass(layout, inner, level + 1)
+    one_more_digit(
+      if sweep.direction is :ascending { offset[sweep.axis] } else { -offset[sweep.axis] },
+      layout.bounds.high[sweep.axis] - layout.bounds.low[sweep.axis] + 1,
+      pass_size(layout.bounds, layout.order, level + 1),
+    )
+    if offset[sweep.axis] == 0 {
+      prove inner == offset
+    } else {
+      prove satisfies(layout.order, offset) == points_back(sweep, offset[sweep.axis])
+    }
+  } else {
+    prove every axis in 0..n { offset[axis] == 0 } by { has_a_level(layout.order, axis) }
+  }
+}
+
+proof fn lag_along_one_axis<n>(layout: Layout<n>, from: [Int; n], to: [Int; n], axis: Size) {
+  require axis < n
+  require every other in 0..n { other == axis or from[other] == to[other] }
+  claim layout.lag_of(to) == layout.lag_of(from) - (to[axis] - from[axis]) * layout.strides[axis]
+}
+
+// An order satisfies an offset exactly when the cell at that offset is written before its reader.
+internal proof fn satisfied_means_earlier<n>(layout: Layout<n>, offset: [Int; n]) {
+  require layout.bounds.fits(offset)
+  claim satisfies(layout.order, offset) == (layout.lag_of(offset) >= 1)
+
+  lag_within_a_pass(layout, offset, 0)
+}
+
+// Part of an offset fits the bounds too, so adding up a lag can't overflow.
+proof fn partial_lag_is_small<n>(layout: Layout<n>, offset: [Int; n], axis: Size) {
+  require layout.bounds.fits(offset), axis < n
+  claim -layout.cell_count < offset[axis] * layout.strides[axis] < layout.cell_count
+  claim -layout.cell_count < layout.partial_lag(offset, axis + 1) < layout.cell_count
+
+  alone = with_coordinate([0; n], axis, offset[axis])
+  lag_along_one_axis(layout, [0; n], alone, axis)
+  lag_within_a_pass(layout, alone, 0)
+  lag_of_first_axes(layout, offset, axis + 1)
+  lag_within_a_pass(layout, first_axes(offset, axis + 1), 0)
+}
+
+proof fn lag_of_first_axes<n>(layout: Layout<n>, offset: [Int; n], axes: Size) {
+  require axes <= n
+  decreases axes
+  claim layout.lag_of(first_axes(offset, axes)) == layout.partial_lag(offset, axes)
+
+  if axes > 0 {
+    lag_of_first_axes(layout, offset, axes - 1)
+    lag_along_one_axis(layout, first_axes(offset, axes - 1), first_axes(offset, axes), axes - 1)
+  } else {
+    prove first_axes(offset, 0) == [0; n]
+  }
+}
+
+// The offset, with 0 on every axis after the first few.
+spec fn first_axes<n>(offset: [Int; n], axes: Size) -> [Int; n] {
+  claim every axis in 0..n {
+    result[axis] == if axis < axes { offset[axis] } else { 0 }
+  }
+
+  var part = offset
+  for axis in 0..n {
+    part[axis] = if axis < axes { offset[axis] } else { 0 }
+  }
+
+  part
+}
