@@ -1,7 +1,7 @@
 // This file is only here for its proofs. A generic function is proved just for the types and sizes
 // that it's called with, so the calls here decide which tables README.md can name.
 
-import ./folded { Bounds, Table, Wanted }
+import ./folded { Bounds, Plan, Table, Wanted }
 
 pub data Request<n> { bounds: Bounds<n>, offsets: List<[Int; n]>, wanted: List<Wanted<n>> }
 
@@ -12,6 +12,12 @@ pub fn use_int_tables(one: Request<1>, two: Request<2>, three: Request<3>, sixte
   use_every_call(two)
   use_every_call(three)
   use_every_call(sixteen)
+}
+
+// The ring is promised to be the shortest for up to six axes, so plans are proved for all of those.
+pub fn use_plans(five: Request<5>, six: Request<6>) {
+  _ = Plan.new(five.bounds, five.offsets)
+  _ = Plan.new(six.bounds, six.offsets)
 }
 
 fn use_every_call<n>(request: Request<n>) {

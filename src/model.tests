@@ -81,6 +81,29 @@ pub fn least_wait<n>(bounds: Bounds<n>, offsets: [[Int; n]]) -> Int? {
   all_orders<n>().filter_map(order => longest_wait(bounds, order, offsets)).min()
 }
 
+// The same as `least_wait`, for tables with too many cells to list in every order. A wait is
+// counted as a number is read, with a digit for each sweep.
+pub fn least_wait_by_digits<n>(bounds: Bounds<n>, offsets: [[Int; n]]) -> Int? {
+  reads = with_readers(bounds, offsets)
+  all_orders<n>()
+    .filter_map(order => {
+      var longest = 0
+      for offset in reads {
+        var wait = 0
+        for Sweep { axis, direction } in order {
+          wait *= bounds.high[axis] - bounds.low[axis] + 1
+          wait += if direction is :ascending { -offset[axis] } else { offset[axis] }
+        }
+
+        if wait <= 0 { return none }
+        longest = max(longest, wait)
+      }
+
+      longest
+    })
+    .min()
+}
+
 // Whether some order works, for more axes than `least_wait` can try. It finds every set of axes
 // that can be the outer ones, as a number with a bit for each.
 pub fn has_order<n>(bounds: Bounds<n>, offsets: [[Int; n]]) -> Bool {

@@ -1,9 +1,9 @@
 // Works out how a table will be folded, without making one.
 
 import ./bounds { Bounds }
-import ./conflict { find_conflict, is_satisfiable }
+import ./conflict { find_conflict, is_satisfiable, satisfies, satisfies_all }
 import ./layout { Layout, Sweep, satisfied_means_earlier }
-import ./search { best_layout }
+import ./search { best_layout, longest_lag_of }
 
 pub type PlanError =
   // No axis order and directions can satisfy these offsets together.
@@ -54,7 +54,23 @@ pub fn Plan.new<n>(bounds: Bounds<n>, offsets: [[Int; n]]) -> Plan<n> fails Plan
   claim if fails :too_many_cells { bounds.volume() > Int.max_value() }
   claim if succeeds { result.cell_count() == bounds.volume() }
 
-  // So any other request gets a plan. The search recurses just once for each axis.
+  // The ring is no longer than some value waits, and with up to six axes, no plan has a shorter
+  // one.
+  claim if succeeds {
+    result.ring_size == 1 or any offset in offsets {
+      bounds.fits(offset) and result.layout.lag_of(offset) == result.ring_size
+    }
+  }
+
+  claim if succeeds and n <= 6 {
+    every other: Plan<n> {
+      if other.layout.bounds == bounds and other.offsets == offsets {
+        result.ring_size <= other.ring_size
+      }
+    }
+  }
+
+  // Any other request gets a plan. The search recurses just once for each axis.
   claim never panics except ["deep recursion"]
 
   reads = offsets.filter(offset => bounds.fits(offset))
@@ -69,6 +85,8 @@ pub fn Plan.new<n>(bounds: Bounds<n>, offsets: [[Int; n]]) -> Plan<n> fails Plan
   for index, offset in reads {
     invariant ring_size >= 1
       and every earlier in reads[..index] { 1 <= layout.lag_of(earlier) <= ring_size }
+    invariant ring_size == 1
+      or any earlier in reads[..index] { layout.lag_of(earlier) == ring_size }
 
     proof satisfied_means_earlier(layout, offset)
     lag = layout.lag(offset)
@@ -79,6 +97,17 @@ pub fn Plan.new<n>(bounds: Bounds<n>, offsets: [[Int; n]]) -> Plan<n> fails Plan
     }
 
     ring_size = max(ring_size, lag)
+  }
+
+  prove every other: Plan<n> {
+    if other.layout.bounds == bounds and other.offsets == offsets {
+      satisfies_all(other.layout.order, reads)
+        and longest_lag_of(other.layout, reads) <= other.ring_size
+    }
+  } by {
+    prove every offset in reads { satisfies(other.layout.order, offset) } by {
+      satisfied_means_earlier(other.layout, offset)
+    }
   }
 
   Plan { layout, ring_size, offsets: proof_only(offsets) }

@@ -1,5 +1,7 @@
 import random
-import ./model { Shape, down, has_order, least_wait, longest_wait, random_shape, up }
+import ./model {
+  Shape, down, has_order, least_wait, least_wait_by_digits, longest_wait, random_shape, up,
+}
 
 const wide = Bounds { low: [1, 1], high: [10, 1000] }
 
@@ -91,7 +93,11 @@ test "twenty axes are planned without trying every order" {
 
 fn expect_best_plan<n>(shape: Shape<n>) {
   best = least_wait(shape.bounds, shape.offsets)
+
+  // This also checks the quicker models, which the tests with more axes rely on.
   expect has_order(shape.bounds, shape.offsets) == (best is not none)
+  expect least_wait_by_digits(shape.bounds, shape.offsets) == best
+
   plan = Plan.new(shape.bounds, shape.offsets) catch e {
     expect best is none
     :no_order(named) = e else panic("a small table has too many cells")
@@ -114,6 +120,31 @@ test "a plan is refused only if no order works, and otherwise has the least ring
 test "the same holds with four axes" {
   var rng = random.new(each(u64(0), 1, 2, 3, 4, 5, 6, 7))
   expect_best_plan(random_shape<4>(edit rng, 3))
+}
+
+// The rule of thumb would put the first axis outside, since it's read over the least share of its
+// length. With six axes, that needs a ring of 33.
+test "five and six axes are searched in full, where the rule of thumb would do worse" {
+  five = Plan.new(Bounds { low: [1; 5], high: [5, 2, 2, 2, 2] }, [[-2, -1, -1, -1, -1]])
+  expect five.order()[4].axis == 0 and five.ring_size == 3
+  six = Plan.new(Bounds { low: [1; 6], high: [5, 2, 2, 2, 2, 2] }, [[-2, -1, -1, -1, -1, -1]])
+  expect six.order()[5].axis == 0 and six.ring_size == 3
+}
+
+fn expect_least_ring<n>(shape: Shape<n>) {
+  best = least_wait_by_digits(shape.bounds, shape.offsets)
+  plan = Plan.new(shape.bounds, shape.offsets) catch :no_order(_) {
+    expect best is none
+    return
+  }
+
+  expect best is some(wait) and plan.ring_size == max(wait, 1)
+}
+
+test "the ring is still the least with five and six axes" {
+  var rng = random.new(u64(each(0..12)))
+  expect_least_ring(random_shape<5>(edit rng, 9))
+  expect_least_ring(random_shape<6>(edit rng, 9))
 }
 
 fn expect_working_plan<n>(shape: Shape<n>) {

@@ -6,9 +6,9 @@ part proofs/search
 import ./bounds { Bounds }
 import ./conflict {
   balanced_offsets_clash, is_balanced, is_decided, is_satisfiable, is_undecided, one_more_level,
-  points_back, satisfies_all,
+  points_back, satisfies, satisfies_all,
 }
-import ./layout { Layout, Sweep, has_a_level, is_order, plain_order, with_sweep }
+import ./layout { Layout, Sweep, has_a_level, is_order, plain_order, same_lag, with_sweep }
 
 // Six axes have 46,080 orders, and each further axis has at least 14 times as many. So in a table
 // with more axes than this, the outer ones are chosen by a rule of thumb.
@@ -20,6 +20,13 @@ internal fn best_layout<n>(bounds: Bounds<n>, offsets: [[Int; n]]) -> Layout<n>?
   proved require n > 0, is_satisfiable(offsets), every offset in offsets { bounds.fits(offset) }
   claim (result is none) == (bounds.volume() > Int.max_value())
   claim if result is some(layout) { works_for(layout, bounds, offsets) }
+  claim if result is some(layout) and n <= max_searched_axes {
+    every other: Layout<n> {
+      if other.bounds == bounds and satisfies_all(other.order, offsets) {
+        longest_lag_of(layout, offsets) <= longest_lag_of(other, offsets)
+      }
+    }
+  }
 
   best_completion(bounds, offsets, plain_order<n>(), 0)
 }
@@ -36,11 +43,28 @@ fn best_completion<n>(
   decreases n - level
   claim (result is none) == (bounds.volume() > Int.max_value())
   claim if result is some(layout) { works_for(layout, bounds, offsets) }
+  claim if result is some(layout) and n - level <= max_searched_axes {
+    every other: Layout<n> {
+      if is_rival(other, bounds, offsets, order, level) {
+        longest_lag_of(layout, offsets) <= longest_lag_of(other, offsets)
+      }
+    }
+  }
+
   claim never panics except ["deep recursion"]
 
   if level == n {
     proof nothing_is_left_undecided(order, offsets)
-    return Layout.of(bounds, order)
+    layout = try Layout.of(bounds, order)
+    prove every other: Layout<n> {
+      if is_rival(other, bounds, offsets, order, n) {
+        longest_lag_of(layout, offsets) <= longest_lag_of(other, offsets)
+      }
+    } by {
+      rival_ties(layout, other, offsets)
+    }
+
+    return layout
   }
 
   proof some_sweep_comes_next(order, level, offsets)
@@ -52,19 +76,56 @@ fn best_completion<n>(
 
   prove not choices.is_empty()
   prove every sweep in choices { may_come_next(offsets, order[..level], sweep) }
+  prove every other: Layout<n> {
+    if n - level <= max_searched_axes and is_rival(other, bounds, offsets, order, level) {
+      choices.has(as_searched(other.order[level], offsets))
+    }
+  } by {
+    rival_is_searched(other, bounds, offsets, order, level)
+  }
+
   var layouts = List<Layout<n>>()
   for index, sweep in choices {
     invariant layouts.size == index
     invariant index == 0 or bounds.volume() <= Int.max_value()
     invariant every layout in layouts { works_for(layout, bounds, offsets) }
+    invariant if n - level <= max_searched_axes {
+      every other: Layout<n> {
+        if is_rival(other, bounds, offsets, order, level)
+            and choices[..index].has(as_searched(other.order[level], offsets)) {
+          any layout in layouts {
+            longest_lag_of(layout, offsets) <= longest_lag_of(other, offsets)
+          }
+        }
+      }
+    }
 
     longer = with_sweep(order, level, sweep)
     proof still_begins_well(order, longer, level, offsets)
     layouts.push(try best_completion(bounds, offsets, longer, level + 1))
   }
 
-  layouts.min_by(layout => longest_lag(layout, offsets))
-    else panic("offsets with no conflict always leave a sweep to choose")
+  least_lagging(layouts, offsets)
+}
+
+// The first of the layouts whose longest lag is the least.
+fn least_lagging<n>(layouts: [Layout<n>], offsets: [[Int; n]]) -> Layout<n> {
+  proved require every layout in layouts {
+    every offset in offsets { layout.bounds.fits(offset) }
+  }
+
+  proved require not layouts.is_empty()
+  claim layouts.has(result)
+  claim every layout in layouts {
+    longest_lag_of(result, offsets) <= longest_lag_of(layout, offsets)
+  }
+
+  lags = layouts.map(layout => longest_lag(layout, offsets))
+  prove every index, layout in layouts { lags[index] == longest_lag_of(layout, offsets) }
+  layouts[
+    lags.find_min_by(lag => lag)
+      else panic("offsets with no conflict always leave a sweep to choose")
+  ]
 }
 
 // The sweeps that can go just inside `outer`.
@@ -105,6 +166,9 @@ fn share_read<n>(bounds: Bounds<n>, offsets: [[Int; n]], axis: Size) -> F64 {
 }
 
 fn longest_lag<n>(layout: Layout<n>, offsets: [[Int; n]]) -> Int {
+  proved require every offset in offsets { layout.bounds.fits(offset) }
+  claim result == longest_lag_of(layout, offsets)
+
   offsets.map(offset => layout.lag(offset)).max() else 0
 }
 
@@ -112,4 +176,17 @@ internal spec fn works_for<n>(layout: Layout<n>, bounds: Bounds<n>, offsets: [[I
   layout.bounds == bounds
     and layout.cell_count == bounds.volume()
     and satisfies_all(layout.order, offsets)
+}
+
+internal spec fn longest_lag_of<n>(layout: Layout<n>, offsets: [[Int; n]]) -> Int {
+  claim every offset in offsets { layout.lag_of(offset) <= result }
+  claim if offsets.is_empty() {
+    result == 0
+  } else {
+    any offset in offsets { layout.lag_of(offset) == result }
+  }
+
+  last = offsets.last() else return 0
+  if offsets.size == 1 { return layout.lag_of(last) }
+  max(layout.lag_of(last), longest_lag_of(layout, offsets[..offsets.size - 1]))
 }

@@ -232,3 +232,36 @@ spec fn first_axes<n>(offset: [Int; n], axes: Size) -> [Int; n] {
 
   part
 }
+
+// The direction of a sweep makes no difference to an offset that doesn't move along it.
+internal proof fn same_lag<n>(a: Layout<n>, b: Layout<n>, offset: [Int; n]) {
+  require a.bounds == b.bounds, a.bounds.fits(offset)
+  require every level in 0..n { a.order[level].axis == b.order[level].axis }
+  require every level in 0..n {
+    a.order[level].direction == b.order[level].direction or offset[a.order[level].axis] == 0
+  }
+
+  claim a.lag_of(offset) == b.lag_of(offset)
+
+  prove every level in 0..n {
+    offset[a.order[level].axis] == 0
+      or a.strides[a.order[level].axis] == b.strides[a.order[level].axis]
+  } by {
+    same_pass_size(a.bounds, a.order, b.order, level + 1)
+  }
+
+  prove every axis in 0..n {
+    offset[axis] * a.strides[axis] == offset[axis] * b.strides[axis]
+  } by {
+    has_a_level(a.order, axis)
+  }
+}
+
+proof fn same_pass_size<n>(bounds: Bounds<n>, a: [Sweep; n], b: [Sweep; n], level: Size) {
+  require is_order(a), is_order(b), not bounds.is_empty(), level <= n
+  require every any_level in 0..n { a[any_level].axis == b[any_level].axis }
+  decreases n - level
+  claim pass_size(bounds, a, level) == pass_size(bounds, b, level)
+
+  if level < n { same_pass_size(bounds, a, b, level + 1) }
+}

@@ -1,4 +1,5 @@
-// Why the search never meets a dead end, if the offsets have an order.
+// Why the search never meets a dead end, if the offsets have an order, and why the orders
+// that it skips are no better.
 
 part of search
 
@@ -74,5 +75,64 @@ proof fn nothing_is_left_undecided<n>(order: [Sweep; n], offsets: [[Int; n]]) {
   if offsets.find_where(offset => is_undecided(order, n, offset)) is some(index) {
     prove every axis in 0..n { offsets[index][axis] == 0 } by { has_a_level(order, axis) }
     balanced_offsets_clash(offsets[index..index + 1], offsets)
+  }
+}
+
+// The search only tries an axis that no offset moves along in one direction.
+spec fn as_searched<n>(sweep: Sweep, offsets: [[Int; n]]) -> Sweep {
+  require sweep.axis < n
+
+  if any offset in offsets { offset[sweep.axis] != 0 } {
+    sweep
+  } else {
+    Sweep { axis: sweep.axis, direction: :ascending }
+  }
+}
+
+// Another layout that works, and that begins with the first `level` sweeps of this order.
+spec fn is_rival<n>(
+  other: Layout<n>,
+  bounds: Bounds<n>,
+  offsets: [[Int; n]],
+  order: [Sweep; n],
+  level: Int,
+) -> Bool {
+  require 0 <= level <= n
+
+  other.bounds == bounds
+    and satisfies_all(other.order, offsets)
+    and every outer in 0..level { as_searched(other.order[outer], offsets) == order[outer] }
+}
+
+proof fn rival_is_searched<n>(
+  other: Layout<n>,
+  bounds: Bounds<n>,
+  offsets: [[Int; n]],
+  order: [Sweep; n],
+  level: Size,
+) {
+  require is_order(order), level < n, is_rival(other, bounds, offsets, order, level)
+  claim may_come_next(offsets, order[..level], as_searched(other.order[level], offsets))
+
+  prove every outer in 0..level { other.order[outer].axis == order[outer].axis }
+
+  sweep = other.order[level]
+  prove every offset in offsets {
+    if every earlier in order[..level] { offset[earlier.axis] == 0 } {
+      not points_back(sweep, -offset[sweep.axis])
+    }
+  } by {
+    prove is_undecided(other.order, level, offset)
+    prove satisfies(other.order, offset)
+  }
+}
+
+proof fn rival_ties<n>(layout: Layout<n>, other: Layout<n>, offsets: [[Int; n]]) {
+  require is_rival(other, layout.bounds, offsets, layout.order, n)
+  require every offset in offsets { layout.bounds.fits(offset) }
+  claim longest_lag_of(layout, offsets) == longest_lag_of(other, offsets)
+
+  prove every offset in offsets { layout.lag_of(offset) == other.lag_of(offset) } by {
+    same_lag(layout, other, offset)
   }
 }
