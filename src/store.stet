@@ -6,7 +6,7 @@ import ./conflict { is_satisfiable }
 import ./layout { lag_is_constant, positions_differ }
 import ./plan { Plan, PlanError }
 import ./ring { Ring }
-import ./wanted { Wanted, WantedError, is_wanted, wanted_positions }
+import ./wanted { Wanted, WantedError, is_inside, is_stray, is_wanted, wanted_positions }
 
 // Why a cell can't be read. The package's failures hold lists and not arrays, so that they're the
 // same type for any number of axes. Otherwise one function couldn't pass on those of two tables.
@@ -78,8 +78,12 @@ pub fn Table.new<T: Owned, n>(
     every cell: [Int; n] { not result.is_written(cell) }
   }
 
-  claim (fails :no_order(_)) == not is_satisfiable(offsets.filter(offset => bounds.fits(offset)))
+  // A table is refused exactly when it has one of three faults, and the failure names one it has.
+  spec has_order = is_satisfiable(offsets.filter(offset => bounds.fits(offset)))
+  claim succeeds == (has_order and bounds.volume() <= Int.max_value() and is_inside(wanted, bounds))
+  claim (fails :no_order(_)) == not has_order
   claim if fails :too_many_cells { bounds.volume() > Int.max_value() }
+  claim if fails :not_in_table(named) { is_stray(wanted, bounds, named) }
 
   plan = Plan.new(bounds, offsets)
   archive = Archive<T>.new(wanted_positions(plan.layout, wanted))

@@ -23,6 +23,8 @@ WantedError is Shown {
 // The positions of all the wanted cells, in no particular order and perhaps with repeats.
 internal fn wanted_positions<n>(layout: Layout<n>, wanted: [Wanted<n>]) -> List<Int>
     fails WantedError {
+  claim succeeds == is_inside(wanted, layout.bounds)
+  claim if fails :not_in_table(named) { is_stray(wanted, layout.bounds, named) }
   claim if succeeds {
     every position in result { position >= 0 }
   }
@@ -36,9 +38,12 @@ internal fn wanted_positions<n>(layout: Layout<n>, wanted: [Wanted<n>]) -> List<
   }
 
   var positions = List<Int>()
-  for part in wanted {
+  for index, part in wanted {
+    invariant is_inside(wanted[..index], layout.bounds)
+
     block = part.as_block(layout.bounds)
     if block.is_empty() { continue }
+    prove part.names(layout.bounds, block.low) and part.names(layout.bounds, block.high)
     for corner in [block.low, block.high] {
       if not layout.bounds.has(corner) { fail :not_in_table(copy corner[..]) }
     }
@@ -51,9 +56,7 @@ internal fn wanted_positions<n>(layout: Layout<n>, wanted: [Wanted<n>]) -> List<
 
 fn Wanted.as_block<n>(self, bounds: Bounds<n>) -> Bounds<n> {
   require n > 0
-  claim every cell: [Int; n] {
-    if bounds.has(cell) and @includes(cell) { result.has(cell) }
-  }
+  claim every cell: [Int; n] { result.has(cell) == @names(bounds, cell) }
 
   match self {
     :cell(cell) => Bounds { low: cell, high: cell }
@@ -75,5 +78,30 @@ spec fn Wanted.includes<n>(self, cell: [Int; n]) -> Bool {
     :cell(named) => cell == named
     :row(row) => n > 0 and cell[0] == row
     :block(block) => block.has(cell)
+  }
+}
+
+// Like `includes`, but also for a cell outside the table. A row is only as wide as the table.
+spec fn Wanted.names<n>(self, bounds: Bounds<n>, cell: [Int; n]) -> Bool {
+  @includes(cell)
+    and (self is not :row(_)
+      or every axis in 1..n { bounds.low[axis] <= cell[axis] <= bounds.high[axis] })
+}
+
+// Every cell that's asked for is in the table.
+internal spec fn is_inside<n>(wanted: [Wanted<n>], bounds: Bounds<n>) -> Bool {
+  every part in wanted {
+    every cell: [Int; n] {
+      if part.names(bounds, cell) { bounds.has(cell) }
+    }
+  }
+}
+
+// These are the coordinates of a cell that's asked for, and isn't in the table.
+internal spec fn is_stray<n>(wanted: [Wanted<n>], bounds: Bounds<n>, coordinates: [Int]) -> Bool {
+  any cell: [Int; n] {
+    cell[..] == coordinates
+      and not bounds.has(cell)
+      and any part in wanted { part.names(bounds, cell) }
   }
 }
