@@ -14,7 +14,11 @@ internal fn Archive.new(take positions: List<Int>) -> Archive<T> {
 
   positions.sort()
   positions.dedup()
-  Archive { positions, values: [] }
+
+  // A list that grew by itself could take twice the memory.
+  var values = List<T>()
+  values.reserve_exact(positions.size)
+  Archive { positions, values }
 }
 
 // How many values it holds.

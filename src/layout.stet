@@ -114,37 +114,60 @@ internal inline fn Layout.position<n>(self, cell: [Int; n]) -> Int? {
   position
 }
 
-// The positions of all the cells in a block, in no particular order.
-internal fn Layout.positions_in<n>(self, block: Bounds<n>) -> List<Int> {
-  require @bounds.has(block.low), @bounds.has(block.high)
-  claim every position in result { position >= 0 }
+// Numbers just the cells of a block, in the same order.
+internal fn Layout.of_block<n>(self, block: Bounds<n>) -> Layout<n> {
+  proved require @bounds.has(block.low), @bounds.has(block.high)
+  claim result.bounds == block and result.cell_count == block.volume()
+
+  Layout.of(block, @order) else panic("a block has no more cells than its table")
+}
+
+// Adds the positions of all the cells in a block. It makes no list of its own, since a block may
+// have as many cells as memory has room for.
+internal fn Layout.add_positions<n>(self, block: Bounds<n>, edit positions: List<Int>) {
+  proved require @bounds.has(block.low), @bounds.has(block.high)
+  claim positions.size == old positions.size + block.volume()
+  claim if every position in old positions { position >= 0 } {
+    every position in positions { position >= 0 }
+  }
+
   claim every cell: [Int; n] {
-    if block.has(cell) { result.has(@position_of(cell)) }
+    if @bounds.has(cell) {
+      positions.has(@position_of(cell))
+        == ((old positions).has(@position_of(cell)) or block.has(cell))
+    }
   }
 
-  var positions: List<Int> = [0]
-  for axis in 0..n {
-    invariant every cell: [Int; n] {
-      if block.has(cell) { positions.has(@partial_position(cell, axis)) }
+  inner = @of_block(block)
+  var next = inner.first_cell()
+  while next is some(cell) {
+    invariant positions.size - old positions.size == inner.turn_of(next)
+    invariant next is none or (next is some(at) and block.has(at))
+    invariant if every position in old positions { position >= 0 } {
+      every position in positions { position >= 0 }
     }
 
-    var extended = List<Int>()
-    for step in 0..block.high[axis] - block.low[axis] + 1 {
-      invariant every cell: [Int; n] {
-        if block.has(cell) and cell[axis] < block.low[axis] + step {
-          extended.has(@partial_position(cell, axis + 1))
-        }
+    invariant every other: [Int; n] {
+      if @bounds.has(other) {
+        positions.has(@position_of(other))
+          == ((old positions).has(@position_of(other))
+            or (block.has(other) and 0 <= inner.position_of(other) < inner.turn_of(next)))
       }
-
-      shift = (block.low[axis] + step - @start[axis]) * @strides[axis]
-      proof never_before_start(self, axis, block.low[axis] + step)
-      extended.append(positions.map(position => position + shift))
     }
 
-    positions = extended
+    decreases inner.cell_count - inner.turn_of(next)
+
+    proof only_cell_there(self, cell)
+    proof only_cell_there(inner, cell)
+    positions.push(@position(cell) else panic("a block's cells are in its table"))
+    next = inner.cell_after(cell)
   }
 
-  positions
+  prove every cell: [Int; n] {
+    if block.has(cell) { 0 <= inner.position_of(cell) < inner.cell_count }
+  } by {
+    position_in_range(inner, cell)
+  }
 }
 
 // How many turns before its reader the cell at this offset is written. That's the same for every
@@ -223,6 +246,11 @@ inline fn with_coordinate<n>(cell: [Int; n], axis: Size, at: Int) -> [Int; n] {
 }
 
 internal spec fn Layout.position_of<n>(self, cell: [Int; n]) -> Int { @partial_position(cell, n) }
+
+// The position of the next cell in a walk, or the count of cells once there's none.
+spec fn Layout.turn_of<n>(self, next: [Int; n]?) -> Int {
+  if next is some(cell) { @position_of(cell) } else { @cell_count }
+}
 
 // What the first few coordinates add to a cell's position.
 spec fn Layout.partial_position<n>(self, cell: [Int; n], axes: Int) -> Int {

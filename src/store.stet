@@ -3,7 +3,7 @@
 import ./archive { Archive }
 import ./bounds { Bounds }
 import ./conflict { is_satisfiable }
-import ./layout { lag_is_constant, positions_differ }
+import ./layout { lag_is_constant, only_cell_there }
 import ./plan { Plan, PlanError }
 import ./ring { Ring }
 import ./wanted { Wanted, WantedError, is_inside, is_stray, is_wanted, wanted_positions }
@@ -154,14 +154,7 @@ inline fn Table.write_next<T: Owned, n>(edit self, cell: [Int; n], take value: T
   proved require @next_cell == cell
   claim @follows(old self, cell, old value)
 
-  prove every other: [Int; n] {
-    if @has(other) {
-      (@plan.layout.position_of(other) == @ring.pushed) == (other == cell)
-    }
-  } by {
-    positions_differ(@plan.layout, other, cell)
-  }
-
+  proof only_cell_there(@plan.layout, cell)
   oldest = @ring.pushed - @ring.capacity
   if take @ring.push(value) is some(dropped) { @archive.offer(oldest, dropped) }
   @next_cell = @plan.layout.cell_after(cell)

@@ -20,26 +20,17 @@ WantedError is Shown {
   }
 }
 
-// The positions of all the wanted cells, in no particular order and perhaps with repeats.
-internal fn wanted_positions<n>(layout: Layout<n>, wanted: [Wanted<n>]) -> List<Int>
-    fails WantedError {
+// How many cells are asked for, counting a cell once for each part that has it.
+internal fn count_wanted<n>(layout: Layout<n>, wanted: [Wanted<n>]) -> i128 fails WantedError {
+  require n > 0
   claim succeeds == is_inside(wanted, layout.bounds)
   claim if fails :not_in_table(named) { is_stray(wanted, layout.bounds, named) }
-  claim if succeeds {
-    every position in result { position >= 0 }
-  }
+  claim if succeeds { result == wanted_volume(wanted, layout.bounds) }
 
-  claim if succeeds {
-    every cell: [Int; n] {
-      if layout.bounds.has(cell) and is_wanted(wanted, cell) {
-        result.has(layout.position_of(cell))
-      }
-    }
-  }
-
-  var positions = List<Int>()
+  var count: i128 = 0
   for index, part in wanted {
     invariant is_inside(wanted[..index], layout.bounds)
+    invariant count == wanted_volume(wanted[..index], layout.bounds)
 
     block = part.as_block(layout.bounds)
     if block.is_empty() { continue }
@@ -48,7 +39,49 @@ internal fn wanted_positions<n>(layout: Layout<n>, wanted: [Wanted<n>]) -> List<
       if not layout.bounds.has(corner) { fail :not_in_table(copy corner[..]) }
     }
 
-    positions.append(layout.positions_in(block))
+    count += layout.of_block(block).cell_count
+  }
+
+  count
+}
+
+// The positions of all the wanted cells, in no particular order and perhaps with repeats.
+internal fn wanted_positions<n>(layout: Layout<n>, wanted: [Wanted<n>]) -> List<Int>
+    fails WantedError {
+  require n > 0
+  claim succeeds == is_inside(wanted, layout.bounds)
+  claim if fails :not_in_table(named) { is_stray(wanted, layout.bounds, named) }
+  claim if succeeds { result.size == wanted_volume(wanted, layout.bounds) }
+  claim if succeeds {
+    every position in result { position >= 0 }
+  }
+
+  claim if succeeds {
+    every cell: [Int; n] {
+      if layout.bounds.has(cell) {
+        result.has(layout.position_of(cell)) == is_wanted(wanted, cell)
+      }
+    }
+  }
+
+  // A list that grew by itself could take twice the memory.
+  var positions = List<Int>()
+  positions.reserve_exact(
+    Int.of(count_wanted(layout, wanted)) else panic("the wanted cells don't fit in memory")
+  )
+  for index, part in wanted {
+    invariant positions.size == wanted_volume(wanted[..index], layout.bounds)
+    invariant every position in positions { position >= 0 }
+    invariant every cell: [Int; n] {
+      if layout.bounds.has(cell) {
+        positions.has(layout.position_of(cell)) == is_wanted(wanted[..index], cell)
+      }
+    }
+
+    block = part.as_block(layout.bounds)
+    if block.is_empty() { continue }
+    prove part.names(layout.bounds, block.low) and part.names(layout.bounds, block.high)
+    layout.add_positions(block, edit positions)
   }
 
   positions
@@ -104,4 +137,10 @@ internal spec fn is_stray<n>(wanted: [Wanted<n>], bounds: Bounds<n>, coordinates
       and not bounds.has(cell)
       and any part in wanted { part.names(bounds, cell) }
   }
+}
+
+internal spec fn wanted_volume<n>(wanted: [Wanted<n>], bounds: Bounds<n>) -> Int {
+  require n > 0
+
+  wanted.sum(part => part.as_block(bounds).volume())
 }

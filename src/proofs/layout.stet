@@ -53,11 +53,18 @@ internal proof fn position_in_range<n>(layout: Layout<n>, cell: [Int; n]) {
   within_a_pass(layout, layout.start, cell, 0)
 }
 
-internal proof fn positions_differ<n>(layout: Layout<n>, a: [Int; n], b: [Int; n]) {
-  require layout.bounds.has(a), layout.bounds.has(b)
-  claim (layout.position_of(a) == layout.position_of(b)) == (a == b)
+internal proof fn only_cell_there<n>(layout: Layout<n>, cell: [Int; n]) {
+  require layout.bounds.has(cell)
+  claim 0 <= layout.position_of(cell) < layout.cell_count
+  claim every other: [Int; n] {
+    if layout.bounds.has(other) {
+      (layout.position_of(other) == layout.position_of(cell)) == (other == cell)
+    }
+  } by {
+    within_a_pass(layout, other, cell, 0)
+  }
 
-  within_a_pass(layout, a, b, 0)
+  position_in_range(layout, cell)
 }
 
 // The cell at an offset from its reader comes the offset's lag before it.
@@ -69,12 +76,6 @@ internal proof fn lag_is_constant<n>(
 ) {
   require every axis in 0..n { source[axis] == reader[axis] + offset[axis] }
   claim layout.position_of(source) == layout.position_of(reader) - layout.lag_of(offset)
-}
-
-proof fn never_before_start<n>(layout: Layout<n>, axis: Size, at: Int) {
-  require axis < n, not layout.bounds.is_empty()
-  require layout.bounds.low[axis] <= at <= layout.bounds.high[axis]
-  claim (at - layout.start[axis]) * layout.strides[axis] >= 0
 }
 
 // The outermost pass visits every cell, whatever the order, and no pass is longer.

@@ -1,0 +1,46 @@
+// What a table asks of the heap, which doesn't rest on the table's own count of what it stores.
+
+import sim
+
+// Each cell reads the one above and the one to its left, so the ring is one row long.
+fn grid(rows: Int, columns: Int, wanted: [Wanted<2>]) -> Table<Int, 2> {
+  Table.new(Bounds { low: [1, 1], high: [rows, columns] }, [[-1, 0], [0, -1]], wanted)
+}
+
+fn column(at: Int, rows: Int) -> Wanted<2> { :block(Bounds { low: [1, at], high: [rows, at] }) }
+
+// What making a grid takes beyond the smallest one, which pays for the same search.
+fn bytes_to_make(rows: Int, columns: Int, wanted: [Wanted<2>]) -> Int {
+  sim.bytes_allocated(() => { _ = grid(rows, columns, wanted) })
+    - sim.bytes_allocated(() => { _ = grid(4, 4, []) })
+    + 4 * 8
+}
+
+test "a table reserves its ring and no more, however many cells it has" {
+  rows = each(2_000, 90_000, 1 << 50)
+  expect bytes_to_make(rows, 1025, []) == 1025 * 8
+}
+
+test "a wanted cell reserves its value and 8 bytes" {
+  expect bytes_to_make(5000, 1025, [column(7, 5000)]) == 1025 * 8 + 5000 * (8 + 8)
+}
+
+test "a cell that two parts name takes 8 bytes for each, and has one value" {
+  wanted: List<Wanted<2>> = [:row(3), :cell([3, 1025]), :row(4)]
+  expect bytes_to_make(5000, 1025, wanted) == 1025 * 8 + 2 * 1025 * (8 + 8) + 8
+}
+
+// std's sort takes 12 bytes an item, and a few thousand more.
+test "parts that aren't in the order of writing take about 12 more bytes a cell to sort" {
+  wanted = [column(9, 50_000), column(7, 50_000)]
+  expect bytes_to_make(50_000, 1025, wanted) <= 1025 * 8 + 100_000 * (8 + 8 + 13)
+}
+
+test "filling a table takes no more memory" {
+  var numbers = grid(300, 65, [column(7, 300), :row(3)])
+  expect sim.bytes_allocated(() => numbers.fill((done, [i, j]) => {
+    if i == 1 or j == 1 { 0 } else { min(done.get([i - 1, j]), done.get([i, j - 1])) + 1 }
+  })) == 0
+
+  expect numbers.get([3, 65]) == 2
+}
