@@ -144,6 +144,8 @@ fn expect_safe_table<n>(shape: Shape<n>, edit rng: random.Rng) {
   }
 
   cells = cells_in_order(shape.bounds, names.plan.order())
+  expect names.plan.wanted_count(wanted)
+    == wanted.sum(part => cells.count(cell => is_wanted([part], cell)))
   for turn in 0..=cells.size {
     var readable = 0
     for at, cell in cells {

@@ -26,6 +26,7 @@ fn use_every_call<n>(request: Request<n>) {
   cells.fill((done, _) => done.get(request.bounds.low))
   _ = cells.get(request.bounds.high)
   _ = cells.stored_count()
+  _ = cells.plan.wanted_count(request.wanted)
 }
 
 pub data Write { cell: [Int; 4], value: Text }

@@ -4,6 +4,7 @@ import ./bounds { Bounds }
 import ./conflict { find_conflict, is_satisfiable, satisfies, satisfies_all }
 import ./layout { Layout, Sweep, satisfied_means_earlier }
 import ./search { best_layout, longest_lag_of }
+import ./wanted { Wanted, WantedError, count_wanted, is_inside, wanted_volume }
 
 pub type PlanError =
   // No axis order and directions can satisfy these offsets together.
@@ -118,3 +119,13 @@ pub fn Plan.order<n>(self) -> [Sweep; n] { @layout.order }
 
 // How many cells the whole table has.
 pub fn Plan.cell_count<n>(self) -> Int { @layout.cell_count }
+
+// How many cells a table would keep beside its ring, at most. A cell counts once for each part that
+// names it, so that can be too many for an Int. This allocates nothing for them.
+pub fn Plan.wanted_count<n>(self, wanted: [Wanted<n>]) -> i128 fails WantedError {
+  require n > 0
+  claim succeeds == is_inside(wanted, @layout.bounds)
+  claim if succeeds { result == wanted_volume(wanted, @layout.bounds) }
+
+  count_wanted(@layout, wanted)
+}

@@ -44,3 +44,12 @@ test "filling a table takes no more memory" {
 
   expect numbers.get([3, 65]) == 2
 }
+
+test "a plan counts wanted cells that wouldn't fit in memory" {
+  bounds = Bounds { low: [1, 1], high: [4, 1 << 60] }
+  plan = Plan.new(bounds, [[0, -1]])
+  expect plan.ring_size == 1 and plan.wanted_count([]) == 0
+  expect plan.wanted_count([:row(2), column(7, 4), column(7, 0), :cell([2, 7])]) == (1 << 60) + 5
+  expect plan.wanted_count([:block(bounds), :block(bounds)]) == i128(Int.max_value()) + 1
+  expect plan.wanted_count([:row(2), :row(5)]) fails :not_in_table([5, 1])
+}
