@@ -11,6 +11,7 @@ internal type Archive<T: Owned> { positions: List<Int>, values: List<T> }
 internal fn Archive.new(take positions: List<Int>) -> Archive<T> {
   claim every position: Int { result.wants(position) == (old positions).has(position) }
   claim if every position in old positions { position >= 0 } { result.has_reached(0) }
+  claim result.room() <= old positions.size
 
   positions.sort()
   positions.dedup()
@@ -44,6 +45,9 @@ internal fn Archive.get(self, position: Int) -> read T? {
 }
 
 internal spec fn Archive.wants(self, position: Int) -> Bool { @positions.has(position) }
+
+// The most values that it will ever hold.
+internal spec fn Archive.room(self) -> Int { @positions.size }
 
 // It has been offered the positions before this one, and no others.
 internal spec fn Archive.has_reached(self, end: Int) -> Bool {

@@ -6,7 +6,9 @@ import ./conflict { is_satisfiable }
 import ./layout { lag_is_constant, only_cell_there }
 import ./plan { Plan, PlanError }
 import ./ring { Ring }
-import ./wanted { Wanted, WantedError, is_inside, is_stray, is_wanted, wanted_positions }
+import ./wanted {
+  Wanted, WantedError, is_inside, is_stray, is_wanted, wanted_positions, wanted_volume,
+}
 
 // Why a cell can't be read. The package's failures hold lists and not arrays, so that they're the
 // same type for any number of axes. Otherwise one function couldn't pass on those of two tables.
@@ -48,9 +50,13 @@ pub type Table<T: Owned, n> {
 }
   // What was declared never changes.
   claim every method { identical(@plan, old @plan) and @wanted == old @wanted }
+  // The archive is for the wanted cells, and no others.
   claim every cell: [Int; n] {
-    if @has(cell) and @wants(cell) { @archive.wants(@plan.layout.position_of(cell)) }
+    if @has(cell) {
+      @archive.wants(@plan.layout.position_of(cell)) == @wants(cell)
+    }
   }
+  claim n > 0 and @archive.room() <= wanted_volume(@wanted, @plan.layout.bounds)
   // The ring has been given the cells before the next one, and the archive those that it dropped.
   claim @ring.capacity == @plan.ring_size
     and @archive.has_reached(max(0, @ring.pushed - @ring.capacity))
@@ -108,6 +114,10 @@ pub inline fn Table.get<T: Owned, n>(self, cell: [Int; n]) -> read T fails ReadE
   claim if @has(cell) and @is_read_next(cell) { succeeds }
   claim if @is_written(cell) and @wants(cell) { succeeds }
 
+  // Any other cell is forgotten as soon as a ring's worth of later ones has been written.
+  claim (fails :forgotten(_))
+    == (@is_written(cell) and not @wants(cell) and @age(cell) > @plan.ring_size)
+
   // A table that has no next cell has no unwritten one.
   claim if @has(cell) and @next_cell is none { @is_written(cell) }
 
@@ -148,7 +158,11 @@ pub fn Table.fill<T: Owned, n, E>(edit self, compute: fn(Table<T, n>, [Int; n]) 
 }
 
 // How many values are in memory now.
-pub fn Table.stored_count<T: Owned, n>(self) -> Int { @ring.size() + @archive.size() }
+pub fn Table.stored_count<T: Owned, n>(self) -> Int {
+  claim result <= @plan.ring_size + wanted_volume(@wanted, @plan.layout.bounds)
+
+  @ring.size() + @archive.size()
+}
 
 inline fn Table.write_next<T: Owned, n>(edit self, cell: [Int; n], take value: T) {
   proved require @next_cell == cell
@@ -168,6 +182,11 @@ pub spec fn Table.wants<T: Owned, n>(self, cell: [Int; n]) -> Bool { is_wanted(@
 
 pub spec fn Table.is_written<T: Owned, n>(self, cell: [Int; n]) -> Bool {
   @has(cell) and 0 <= @plan.layout.position_of(cell) < @ring.pushed
+}
+
+// How many turns ago the cell was written.
+pub spec fn Table.age<T: Owned, n>(self, cell: [Int; n]) -> Int {
+  @ring.pushed - @plan.layout.position_of(cell)
 }
 
 // Whether the cell is at one of the declared offsets from the cell whose turn it is.
