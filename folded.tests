@@ -185,3 +185,44 @@ test "at every turn, each read gives its own cell's value or the right error" (s
   expect_safe_table(random_shape<3>(edit rng, 4), edit rng)
   expect_safe_table(random_shape<5>(edit rng, 2), edit rng)
 }
+
+type Interrupted {}
+
+// `fill` is interrupted once, at a random cell, and then resumed.
+fn expect_faithful_fill<n>(shape: Shape<n>, edit rng: random.Rng) {
+  if not has_order(shape.bounds, shape.offsets) { return }
+  wanted = random_wanted(edit rng, shape.bounds)
+  var names = Table<Text, n>.new(shape.bounds, shape.offsets, wanted)
+  cells = cells_in_order(shape.bounds, names.plan.order())
+  stop = cells[rng.below(cells.size)]
+  var computed = List<[Int; n]>()
+  for is_resumed in [false, true] {
+    names.fill((done, cell) => {
+      if cell == stop and not is_resumed { fail Interrupted {} }
+      for offset in shape.offsets {
+        source = moved(cell, offset)
+        if cells.has(source) { expect done.get(source) == "{source}" }
+      }
+
+      computed.push(cell)
+      "{cell}"
+    }) catch Interrupted(_) {}
+
+    expect names.next_cell == if is_resumed { none } else { stop }
+  }
+
+  expect computed == cells
+  for cell in cells {
+    if is_wanted(wanted, cell) { expect names.get(cell) == "{cell}" }
+  }
+}
+
+test "fill computes each cell once and in turn, from its offsets, and stores the result" (
+  seed: u64,
+) {
+  var rng = random.new(seed)
+  expect_faithful_fill(random_shape<1>(edit rng, 12), edit rng)
+  expect_faithful_fill(random_shape<2>(edit rng, 6), edit rng)
+  expect_faithful_fill(random_shape<3>(edit rng, 4), edit rng)
+  expect_faithful_fill(random_shape<7>(edit rng, 2), edit rng)
+}

@@ -1,9 +1,14 @@
 // This file is only here for its proofs. A generic function is proved just for the types and sizes
 // that it's called with, so the calls here decide which tables README.md can name.
 
-import ./folded { Bounds, Plan, Table, Wanted }
+import ./folded { Bounds, Plan, ReadError, Table, Wanted }
 
-pub data Request<n> { bounds: Bounds<n>, offsets: List<[Int; n]>, wanted: List<Wanted<n>> }
+pub data Request<n> {
+  bounds: Bounds<n>,
+  offsets: List<[Int; n]>,
+  wanted: List<Wanted<n>>,
+  compute: fn(Table<Int, n>, [Int; n]) -> Int fails ReadError,
+}
 
 // Has the package's claims proved for tables of Int with 1, 2, 3 and 16 axes. The laws below do the
 // same for Text with 4.
@@ -23,7 +28,7 @@ pub fn use_plans(five: Request<5>, six: Request<6>) {
 fn use_every_call<n>(request: Request<n>) {
   var cells = Table<Int, n>.new(request.bounds, request.offsets, request.wanted)
   cells.set(request.bounds.low, 0)
-  cells.fill((done, _) => done.get(request.bounds.low))
+  cells.fill(request.compute)
   _ = cells.get(request.bounds.high)
   _ = cells.stored_count()
   _ = cells.plan.wanted_count(request.wanted)
@@ -48,12 +53,32 @@ pub fn write_then_read(edit cells: Table<Text, 4>, first: Write, later: [Write])
   cells.get(first.cell) catch :forgotten(_) { return none }
 }
 
-// Any cell of a wanted row can be read once the table has been filled.
-pub fn read_wanted_row(bounds: Bounds<4>, offsets: [[Int; 4]], cell: [Int; 4]) -> Text? {
+// Any cell of a wanted row can be read once the table has been filled, and has the value that was
+// computed for it. The Map stands for any function of the cell.
+pub fn read_wanted_row(
+  bounds: Bounds<4>,
+  offsets: [[Int; 4]],
+  values: Map<[Int; 4], Text>,
+  cell: [Int; 4],
+) -> Text? {
   claim if bounds.has(cell) { never fails }
+  claim if succeeds and result is some(found) { found == (values.get(cell) else "") }
 
   wanted: List<Wanted<4>> = [:row(cell[0])]
   var cells = Table<Text, 4>.new(bounds, offsets, wanted) catch _ { return none }
-  cells.fill((_, _) => "value")
+  cells.fill((_, next) => values.get(next) else "")
   cells.get(cell)
+}
+
+// A calculation that only reads at its declared offsets never meets an error. `source` and `offset`
+// stand for any such read, at any turn.
+pub fn fill_with_declared_read(request: Request<4>, source: [Int; 4], offset: [Int; 4]) {
+  claim never fails
+
+  var cells = Table<Text, 4>.new(request.bounds, request.offsets, request.wanted) catch _ { return }
+  cells.fill((done, reader) => {
+    is_declared = request.offsets.has(offset)
+      and every axis in 0..4 { source[axis] == i128(reader[axis]) + offset[axis] }
+    if is_declared and request.bounds.has(source) { done.get(source) } else { "edge" }
+  })
 }

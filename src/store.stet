@@ -150,7 +150,34 @@ pub fn Table.fill<T: Owned, n, E>(edit self, compute: fn(Table<T, n>, [Int; n]) 
   claim if succeeds { @next_cell is none }
   claim @keeps_values_of(old self)
 
+  // Each new cell has what `compute` returned for it, when given the table at that cell's turn.
+  claim every cell: [Int; n] {
+    if not (old self).is_written(cell) and @stored(cell) is some(value) {
+      any turn: Table<T, n> {
+        turn.is_turn_between(old self, self, cell)
+          and compute(turn, cell) returns computed
+          and identical(computed, value)
+      }
+    }
+  }
+
+  // It only fails if `compute` does, for the cell that is then next.
+  claim if fails {
+    @next_cell is some(cell) and not (compute(self, cell) returns _)
+  }
+
   while @next_cell is some(cell) {
+    invariant identical(@plan, old @plan) and @wanted == old @wanted and @keeps_values_of(old self)
+    invariant every done: [Int; n] {
+      if not (old self).is_written(done) and @stored(done) is some(value) {
+        any turn: Table<T, n> {
+          turn.is_turn_between(old self, self, done)
+            and compute(turn, done) returns computed
+            and identical(computed, value)
+        }
+      }
+    }
+
     decreases @plan.layout.cell_count - @ring.pushed
 
     @write_next(cell, compute(self, cell))
@@ -229,6 +256,20 @@ pub spec fn Table.keeps_values_of<T: Owned, n>(self, before: Table<T, n>) -> Boo
       @is_written(cell) and (@stored(cell) is none or identical(@stored(cell), before.stored(cell)))
     }
   }
+}
+
+// This is the table at a cell's turn, on the way from `first` to `last`.
+pub spec fn Table.is_turn_between<T: Owned, n>(
+  self,
+  first: Table<T, n>,
+  last: Table<T, n>,
+  cell: [Int; n],
+) -> Bool {
+  @next_cell == cell
+    and identical(@plan, first.plan)
+    and @wanted == first.wanted
+    and @keeps_values_of(first)
+    and last.keeps_values_of(self)
 }
 
 proof fn reads_are_in_ring<T: Owned, n>(store: Table<T, n>, cell: [Int; n]) {
