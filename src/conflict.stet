@@ -105,9 +105,15 @@ internal spec fn is_satisfiable<n>(offsets: [[Int; n]]) -> Bool {
   any order: [Sweep; n] { satisfies_all(order, offsets) }
 }
 
-// Along each axis, the offsets point both ways or not at all.
 internal spec fn is_balanced<n>(offsets: [[Int; n]]) -> Bool {
-  every axis in 0..n {
-    (any offset in offsets { offset[axis] < 0 }) == (any offset in offsets { offset[axis] > 0 })
-  }
+  every axis in 0..n { is_balanced_along(offsets, axis) }
+}
+
+// The offsets point both ways along the axis, or not at all.
+internal spec fn is_balanced_along<n>(offsets: [[Int; n]], axis: Int) -> Bool {
+  opaque
+
+  require 0 <= axis < n
+
+  (any offset in offsets { offset[axis] < 0 }) == (any offset in offsets { offset[axis] > 0 })
 }

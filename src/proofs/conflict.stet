@@ -67,6 +67,15 @@ proof fn no_way_through<n>(offsets: [[Int; n]], order: [Sweep; n], level: Size) 
     // No outer sweep decides this offset, and this sweep has yet to reach its cell.
     prove not satisfies(order, offsets[index])
   } else {
+    // This lemma keeps the proof short enough for an importer's table with 20 axes.
+    none_moves_along(offsets, order[level])
     no_way_through(offsets, order, level + 1)
   }
+}
+
+// If no offset points ahead of a sweep, then by balance none points back either.
+proof fn none_moves_along<n>(offsets: [[Int; n]], sweep: Sweep) {
+  require sweep.axis < n, is_balanced_along(offsets, sweep.axis)
+  require every offset in offsets { not points_back(sweep, -offset[sweep.axis]) }
+  claim every offset in offsets { offset[sweep.axis] == 0 }
 }
