@@ -105,12 +105,19 @@ internal fn Layout.of<n>(bounds: Bounds<n>, order: [Sweep; n]) -> Layout<n>? {
 internal inline fn Layout.position<n>(self, cell: [Int; n]) -> Int? {
   claim (result is not none) == @bounds.has(cell)
   claim if result is some(found) { found == @position_of(cell) and 0 <= found < @cell_count }
+  claim never panics
 
   if not @bounds.has(cell) { return none }
 
   proof position_in_range(self, cell)
   var position = 0
-  for axis in 0..n { position += (cell[axis] - @start[axis]) * @strides[axis] }
+  for axis in 0..n {
+    invariant position == @partial_position(cell, axis)
+
+    proof partial_position_is_small(self, cell, axis)
+    position += (cell[axis] - @start[axis]) * @strides[axis]
+  }
+
   position
 }
 

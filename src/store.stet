@@ -105,6 +105,7 @@ pub fn Table.new<T: Owned, n>(
 // Returns the value that was written to a cell. Any cell that's still in memory can be read, but
 // only wanted cells and those at the next cell's offsets are sure to be.
 pub inline fn Table.get<T: Owned, n>(self, cell: [Int; n]) -> read T fails ReadError {
+  claim never panics
   claim succeeds == (@stored(cell) is not none)
   claim if succeeds { identical(some(result), @stored(cell)) and @is_written(cell) }
   claim (fails :outside(_)) == not @has(cell)
@@ -131,6 +132,7 @@ pub inline fn Table.get<T: Owned, n>(self, cell: [Int; n]) -> read T fails ReadE
 
 // Writes the cell whose turn it is. Any other is refused, since its slot may still be needed.
 pub fn Table.set<T: Owned, n>(edit self, cell: [Int; n], take value: T) fails WriteError {
+  claim never panics
   claim succeeds == (old @next_cell == cell)
   claim if succeeds { @follows(old self, cell, old value) } else { identical(self, old self) }
 

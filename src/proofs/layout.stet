@@ -67,6 +67,30 @@ internal proof fn only_cell_there<n>(layout: Layout<n>, cell: [Int; n]) {
   position_in_range(layout, cell)
 }
 
+// No coordinate takes anything off a position, so adding one up can't overflow.
+proof fn partial_position_is_small<n>(layout: Layout<n>, cell: [Int; n], axis: Size) {
+  require layout.bounds.has(cell), axis < n
+  decreases n - axis
+
+  spec distance = cell[axis] - layout.start[axis]
+  claim -layout.cell_count < distance < layout.cell_count
+  claim 0 <= distance * layout.strides[axis] < layout.cell_count
+  claim layout.partial_position(cell, axis + 1)
+    == layout.partial_position(cell, axis) + distance * layout.strides[axis]
+  claim layout.partial_position(cell, axis + 1) < layout.cell_count
+
+  has_a_level(layout.order, axis)
+  alone = with_coordinate(layout.start, axis, cell[axis])
+  one_axis(layout, layout.start, alone, axis)
+  position_in_range(layout, alone)
+  prove layout.strides[axis] != 0
+  if axis + 1 < n {
+    partial_position_is_small(layout, cell, axis + 1)
+  } else {
+    position_in_range(layout, cell)
+  }
+}
+
 // The cell at an offset from its reader comes the offset's lag before it.
 internal proof fn lag_is_constant<n>(
   layout: Layout<n>,
