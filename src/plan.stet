@@ -73,6 +73,7 @@ pub fn Plan.new<n>(bounds: Bounds<n>, offsets: [[Int; n]]) -> Plan<n> fails Plan
 
   // Any other request gets a plan. The search recurses just once for each axis.
   claim never panics except ["deep recursion"]
+  claim terminates
 
   reads = offsets.filter(offset => bounds.fits(offset))
   conflict = find_conflict(reads)
