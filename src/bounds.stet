@@ -13,7 +13,6 @@ pub fn Bounds.has<n>(self, cell: [Int; n]) -> Bool {
 pub fn Bounds.is_empty<n>(self) -> Bool {
   claim result == not any cell: [Int; n] { @spans(cell) }
 
-  prove @spans(@low) or any axis in 0..n { @high[axis] < @low[axis] }
   any axis in 0..n { @high[axis] < @low[axis] }
 }
 

@@ -46,11 +46,7 @@ internal fn plain_order<n>() -> [Sweep; n] {
   claim never panics
 
   var order = [Sweep { axis: 0, direction: :ascending }; n]
-  for axis in 0..n {
-    invariant every earlier in 0..axis { order[earlier].axis == earlier }
-
-    order[axis] = Sweep { axis, direction: :ascending }
-  }
+  for axis in 0..n { order[axis] = Sweep { axis, direction: :ascending } }
 
   order
 }
@@ -63,7 +59,6 @@ internal fn with_sweep<n>(order: [Sweep; n], level: Size, sweep: Sweep) -> [Swee
   claim every outer in 0..level { result[outer] == order[outer] }
   claim never panics
 
-  proof has_a_level(order, sweep.axis)
   from = order.find_where(other => other.axis == sweep.axis) else panic("an order has every axis")
   var swapped = order
   swapped[from] = order[level]
@@ -150,9 +145,6 @@ internal fn Layout.add_positions<n>(self, block: Bounds<n>, edit positions: List
   while next is some(cell) {
     invariant positions.size - old positions.size == inner.turn_of(next)
     invariant next is none or (next is some(at) and block.has(at))
-    invariant if every position in old positions { position >= 0 } {
-      every position in positions { position >= 0 }
-    }
 
     invariant every other: [Int; n] {
       if @bounds.has(other) {

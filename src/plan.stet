@@ -87,8 +87,6 @@ pub fn Plan.new<n>(bounds: Bounds<n>, offsets: [[Int; n]]) -> Plan<n> fails Plan
   for index, offset in reads {
     invariant ring_size >= 1
       and every earlier in reads[..index] { 1 <= layout.lag_of(earlier) <= ring_size }
-    invariant ring_size == 1
-      or any earlier in reads[..index] { layout.lag_of(earlier) == ring_size }
 
     proof satisfied_means_earlier(layout, offset)
     lag = layout.lag(offset)
@@ -107,6 +105,7 @@ pub fn Plan.new<n>(bounds: Bounds<n>, offsets: [[Int; n]]) -> Plan<n> fails Plan
         and longest_lag_of(other.layout, reads) <= other.ring_size
     }
   } by {
+    // Any plan's order is one that the search had to beat, since it writes each read cell first.
     prove every offset in reads { satisfies(other.layout.order, offset) } by {
       satisfied_means_earlier(other.layout, offset)
     }

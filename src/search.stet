@@ -76,6 +76,8 @@ fn best_completion<n>(
 
   prove not choices.is_empty()
   prove every sweep in choices { may_come_next(offsets, order[..level], sweep) }
+
+  // Whatever sweep another working order has here, it is among the choices.
   prove every other: Layout<n> {
     if n - level <= max_searched_axes and is_rival(other, bounds, offsets, order, level) {
       choices.has(as_searched(other.order[level], offsets))
@@ -121,7 +123,6 @@ fn least_lagging<n>(layouts: [Layout<n>], offsets: [[Int; n]]) -> Layout<n> {
   }
 
   lags = layouts.map(layout => longest_lag(layout, offsets))
-  prove every index, layout in layouts { lags[index] == longest_lag_of(layout, offsets) }
   layouts[
     lags.find_min_by(lag => lag)
       else panic("offsets with no conflict always leave a sweep to choose")

@@ -28,13 +28,9 @@ internal fn count_wanted<n>(layout: Layout<n>, wanted: [Wanted<n>]) -> i128 fail
   claim if succeeds { result == wanted_volume(wanted, layout.bounds) }
 
   var count: i128 = 0
-  for index, part in wanted {
-    invariant is_inside(wanted[..index], layout.bounds)
-    invariant count == wanted_volume(wanted[..index], layout.bounds)
-
+  for part in wanted {
     block = part.as_block(layout.bounds)
     if block.is_empty() { continue }
-    prove part.names(layout.bounds, block.low) and part.names(layout.bounds, block.high)
     for corner in [block.low, block.high] {
       if not layout.bounds.has(corner) { fail :not_in_table(copy corner[..]) }
     }
@@ -71,16 +67,9 @@ internal fn wanted_positions<n>(layout: Layout<n>, wanted: [Wanted<n>]) -> List<
   )
   for index, part in wanted {
     invariant positions.size == wanted_volume(wanted[..index], layout.bounds)
-    invariant every position in positions { position >= 0 }
-    invariant every cell: [Int; n] {
-      if layout.bounds.has(cell) {
-        positions.has(layout.position_of(cell)) == is_wanted(wanted[..index], cell)
-      }
-    }
 
     block = part.as_block(layout.bounds)
     if block.is_empty() { continue }
-    prove part.names(layout.bounds, block.low) and part.names(layout.bounds, block.high)
     layout.add_positions(block, edit positions)
   }
 

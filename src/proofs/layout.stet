@@ -170,8 +170,6 @@ proof fn all_axes_are_swept<n>(bounds: Bounds<n>, order: [Sweep; n], axes: Size)
 internal proof fn has_a_level<n>(order: [Sweep; n], axis: Size) {
   require is_order(order), axis < n
   claim any level in 0..n { order[level].axis == axis }
-
-  prove order.any(sweep => sweep.axis == axis)
 }
 
 // An offset that only moves along the sweeps from this level inward spans less than one pass of
@@ -239,8 +237,6 @@ proof fn lag_of_first_axes<n>(layout: Layout<n>, offset: [Int; n], axes: Size) {
   if axes > 0 {
     lag_of_first_axes(layout, offset, axes - 1)
     lag_along_one_axis(layout, first_axes(offset, axes - 1), first_axes(offset, axes), axes - 1)
-  } else {
-    prove first_axes(offset, 0) == [0; n]
   }
 }
 

@@ -59,12 +59,6 @@ proof fn still_begins_well<n>(
   require every outer in 0..level { longer[outer] == order[outer] }
   require may_come_next(offsets, order[..level], longer[level])
   claim begins_well(longer, level + 1, offsets)
-
-  prove every offset in offsets {
-    is_decided(longer, level + 1, offset) or is_undecided(longer, level + 1, offset)
-  } by {
-    one_more_level(order, longer, level, offset)
-  }
 }
 
 // Only an offset of all zeros would be, and no order satisfies that.
@@ -113,18 +107,6 @@ proof fn rival_is_searched<n>(
 ) {
   require is_order(order), level < n, is_rival(other, bounds, offsets, order, level)
   claim may_come_next(offsets, order[..level], as_searched(other.order[level], offsets))
-
-  prove every outer in 0..level { other.order[outer].axis == order[outer].axis }
-
-  sweep = other.order[level]
-  prove every offset in offsets {
-    if every earlier in order[..level] { offset[earlier.axis] == 0 } {
-      not points_back(sweep, -offset[sweep.axis])
-    }
-  } by {
-    prove is_undecided(other.order, level, offset)
-    prove satisfies(other.order, offset)
-  }
 }
 
 proof fn rival_ties<n>(layout: Layout<n>, other: Layout<n>, offsets: [[Int; n]]) {
