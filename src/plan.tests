@@ -1,6 +1,7 @@
 import random
 import ./model {
-  Shape, down, has_order, least_wait, least_wait_by_digits, longest_wait, random_shape, up,
+  Shape, all_orders, down, has_order, least_wait, least_wait_by_digits, longest_wait, random_shape,
+  up,
 }
 
 const wide = Bounds { low: [1, 1], high: [10, 1000] }
@@ -108,6 +109,11 @@ fn expect_best_plan<n>(shape: Shape<n>) {
 
   expect longest_wait(shape.bounds, plan.order(), shape.offsets) == best
   expect best is some(wait) and plan.ring_size == max(wait, 1)
+
+  // The model lists orders with lower axes outside and ascending sweeps first, which settles a tie.
+  expect all_orders<n>()
+      .first_where(order => longest_wait(shape.bounds, order, shape.offsets) == best)
+    == plan.order()
 }
 
 test "a plan is refused only if no order works, and otherwise has the least ring" (seed: u64) {
