@@ -3,31 +3,38 @@
 
 import ./folded { Bounds, Plan, ReadError, Table, Wanted }
 
-pub data Request<n> {
+// `compute` stands for any function that a user could give `fill`, if it has no side effects.
+pub data Request<T: Owned, n> {
   bounds: Bounds<n>,
   offsets: List<[Int; n]>,
   wanted: List<Wanted<n>>,
-  compute: fn(Table<Int, n>, [Int; n]) -> Int fails ReadError,
+  compute: fn(Table<T, n>, [Int; n]) -> T fails ReadError,
 }
 
-// Has the package's claims proved for tables of Int with 1, 2, 3 and 16 axes. The laws below do the
-// same for Text with 4.
-pub fn use_int_tables(one: Request<1>, two: Request<2>, three: Request<3>, sixteen: Request<16>) {
+// Has the package's claims proved for each of these tables.
+pub fn use_tables(
+  one: Request<Int, 1>,
+  two: Request<Int, 2>,
+  three: Request<Int, 3>,
+  four: Request<Text, 4>,
+  sixteen: Request<Int, 16>,
+) {
   use_every_call(one)
   use_every_call(two)
   use_every_call(three)
+  use_every_call(four)
   use_every_call(sixteen)
 }
 
 // The ring is promised to be the shortest for up to six axes, so plans are proved for all of those.
-pub fn use_plans(five: Request<5>, six: Request<6>) {
+pub fn use_plans(five: Request<Int, 5>, six: Request<Int, 6>) {
   _ = Plan.new(five.bounds, five.offsets)
   _ = Plan.new(six.bounds, six.offsets)
 }
 
-fn use_every_call<n>(request: Request<n>) {
-  var cells = Table<Int, n>.new(request.bounds, request.offsets, request.wanted)
-  cells.set(request.bounds.low, 0)
+fn use_every_call<T: Owned, n>(request: Request<T, n>) {
+  var cells = Table<T, n>.new(request.bounds, request.offsets, request.wanted)
+  cells.set(request.bounds.low, request.compute(cells, request.bounds.low))
   cells.fill(request.compute)
   _ = cells.get(request.bounds.high)
   _ = cells.stored_count()
@@ -72,7 +79,7 @@ pub fn read_wanted_row(
 
 // A calculation that only reads at its declared offsets never meets an error. `source` and `offset`
 // stand for any such read, at any turn.
-pub fn fill_with_declared_read(request: Request<4>, source: [Int; 4], offset: [Int; 4]) {
+pub fn fill_with_declared_read(request: Request<Text, 4>, source: [Int; 4], offset: [Int; 4]) {
   claim never fails
 
   var cells = Table<Text, 4>.new(request.bounds, request.offsets, request.wanted) catch _ { return }
