@@ -19,3 +19,4 @@
 - Any cell that's still in the ring can be read, even if no offset points to it.
 - The ring has at least one slot, so the cell that was just written can always be read.
 - If several orders need the same ring, lower axes go outside and sweeps ascend.
+- A table with several faults is refused for its offsets first, then for its size, and then for its wanted cells.

@@ -158,8 +158,13 @@ fn expect_safe_table<n>(shape: Shape<n>, edit rng: random.Rng) {
         expect names.get(cell) fails :forgotten(named) and named == cell[..]
       }
 
-      if at < turn { expect names.set(cell, "again") fails :already_written(_) }
-      if at > turn { expect names.set(cell, "early") fails :too_early(_) }
+      if at < turn {
+        expect names.set(cell, "again") fails :already_written(named) and named == cell[..]
+      }
+
+      if at > turn {
+        expect names.set(cell, "early") fails :too_early(named) and named == cell[..]
+      }
     }
 
     expect names.stored_count() == readable
@@ -225,4 +230,10 @@ test "fill computes each cell once and in turn, from its offsets, and stores the
   expect_faithful_fill(random_shape<2>(edit rng, 6), edit rng)
   expect_faithful_fill(random_shape<3>(edit rng, 4), edit rng)
   expect_faithful_fill(random_shape<7>(edit rng, 2), edit rng)
+}
+
+test "a table with several faults is refused for its offsets, and then for its size" {
+  huge = Bounds { low: [0], high: [Int.max_value()] }
+  expect Table<Int, 1>.new(huge, [[1], [-1]], [:row(-1)]) fails :no_order(_)
+  expect Table<Int, 1>.new(huge, [[1]], [:row(-1)]) fails :too_many_cells
 }
