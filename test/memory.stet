@@ -1,7 +1,7 @@
 // Keeps a column of 10 million Ints, and checks the process's peak memory against README.md.
 
 import folded { Bounds, Table }
-import unix { Process }
+import ./support/peak { peak_bytes }
 
 const rows = 10_000_000
 
@@ -19,9 +19,4 @@ fn main() {
 
   used = peak_bytes() - before
   if used > rows * (8 + 8) + slack_bytes { panic("the table took {used} bytes") }
-}
-
-fn peak_bytes() -> Int {
-  :ok(_, _, peak) = Process.resource_usage() else panic("can't read the peak memory")
-  peak
 }
