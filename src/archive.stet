@@ -4,17 +4,13 @@
 // and only one position has to be looked at for each.
 internal type Archive<T: Owned> { positions: List<Int>, values: List<T> }
   claim @values.size <= @positions.size
-  claim every later in 0..@positions.size {
-    every earlier in 0..later { @positions[earlier] < @positions[later] }
-  }
+  claim is_increasing(@positions)
 
 internal fn Archive.new(take positions: List<Int>) -> Archive<T> {
+  proved require is_increasing(positions)
   claim every position: Int { result.wants(position) == (old positions).has(position) }
   claim if every position in old positions { position >= 0 } { result.has_reached(0) }
   claim result.room() <= old positions.size
-
-  positions.sort()
-  positions.dedup()
 
   // A list that grew by itself could take twice the memory.
   var values = List<T>()
@@ -52,4 +48,10 @@ internal spec fn Archive.room(self) -> Int { @positions.size }
 // It has been offered the positions before this one, and no others.
 internal spec fn Archive.has_reached(self, end: Int) -> Bool {
   every index, position in @positions { (index < @values.size) == (position < end) }
+}
+
+internal spec fn is_increasing(positions: [Int]) -> Bool {
+  every later in 0..positions.size {
+    every earlier in 0..later { positions[earlier] < positions[later] }
+  }
 }

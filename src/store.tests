@@ -25,9 +25,10 @@ test "a wanted cell reserves its value and 8 bytes" {
   expect bytes_to_make(5000, 1025, [column(7, 5000)]) == 1025 * 8 + 5000 * (8 + 8)
 }
 
-test "a cell that two parts name takes 8 bytes for each, and has one value" {
+test "a cell that two parts name is kept once, and the list with the repeat is replaced" {
   wanted: List<Wanted<2>> = [:row(3), :cell([3, 1025]), :row(4)]
-  expect bytes_to_make(5000, 1025, wanted) == 1025 * 8 + 2 * 1025 * (8 + 8) + 8
+  with_repeat = (2 * 1025 + 1) * 8
+  expect bytes_to_make(5000, 1025, wanted) == 1025 * 8 + 2 * 1025 * (8 + 8) + with_repeat
 }
 
 // std's sort takes 12 bytes an item, and a few thousand more.

@@ -1,5 +1,6 @@
 // The cells that a caller wants to read at the end.
 
+import ./archive { is_increasing }
 import ./bounds { Bounds }
 import ./layout { Layout }
 
@@ -41,13 +42,14 @@ internal fn count_wanted<n>(layout: Layout<n>, wanted: [Wanted<n>]) -> i128 fail
   count
 }
 
-// The positions of all the wanted cells, in no particular order and perhaps with repeats.
+// The positions of all the wanted cells, in order and once each, in a list with no spare room.
 internal fn wanted_positions<n>(layout: Layout<n>, wanted: [Wanted<n>]) -> List<Int>
     fails WantedError {
   require n > 0
   claim succeeds == is_inside(wanted, layout.bounds)
   claim if fails :not_in_table(named) { is_stray(wanted, layout.bounds, named) }
-  claim if succeeds { result.size == wanted_volume(wanted, layout.bounds) }
+  claim if succeeds { result.size <= wanted_volume(wanted, layout.bounds) }
+  claim if succeeds { is_increasing(result) }
   claim if succeeds {
     every position in result { position >= 0 }
   }
@@ -60,20 +62,48 @@ internal fn wanted_positions<n>(layout: Layout<n>, wanted: [Wanted<n>]) -> List<
     }
   }
 
-  // A list that grew by itself could take twice the memory.
-  var positions = List<Int>()
-  positions.reserve_exact(
-    Int.of(count_wanted(layout, wanted)) else panic("the wanted cells don't fit in memory")
-  )
+  total = count_wanted(layout, wanted)
+  var positions = List<Int>(), left = total, room: i128 = 0
   for index, part in wanted {
-    invariant positions.size == wanted_volume(wanted[..index], layout.bounds)
+    invariant positions.size <= wanted_volume(wanted[..index], layout.bounds)
+    invariant every position in positions { position >= 0 }
+    invariant every cell: [Int; n] {
+      if layout.bounds.has(cell) {
+        positions.has(layout.position_of(cell)) == is_wanted(wanted[..index], cell)
+      }
+    }
 
     block = part.as_block(layout.bounds)
     if block.is_empty() { continue }
+
+    // Parts may overlap a great deal, so repeats are dropped whenever the list is full. It then
+    // gets room for the parts that are left, up to three times the cells that are sure to be kept.
+    count = i128(layout.of_block(block).cell_count)
+    if count > room - positions.size {
+      drop_repeats(edit positions)
+      room = min(positions.size + left, 3 * max(count, positions.size))
+      positions.reserve_exact(
+        Int.of(room - positions.size) else panic("the wanted cells don't fit in memory")
+      )
+    }
+
     layout.add_positions(block, edit positions)
+    left -= count
   }
 
+  drop_repeats(edit positions)
+
+  // This copies the list, which is already full unless some cell was named twice.
+  if positions.size < total { positions.shrink_to_fit() }
   positions
+}
+
+fn drop_repeats(edit positions: List<Int>) {
+  claim is_increasing(positions) and positions.size <= old positions.size
+  claim every position: Int { positions.has(position) == (old positions).has(position) }
+
+  positions.sort()
+  positions.dedup()
 }
 
 fn Wanted.as_block<n>(self, bounds: Bounds<n>) -> Bounds<n> {
