@@ -46,6 +46,13 @@ test "filling a table takes no more memory" {
   expect numbers.get([3, 65]) == 2
 }
 
+test "a copy of an unwritten table takes no more than its ring and its wanted cells" {
+  blank = grid(3000, 1025, [column(7, 1025)])
+  var numbers = copy blank
+  expect sim.bytes_allocated(() => numbers.fill((_, [i, j]) => i + j)) <= (1025 + 1025) * 8
+  expect numbers.get([9, 7]) == 16 and blank.stored_count() == 0
+}
+
 test "a plan counts wanted cells that wouldn't fit in memory" {
   bounds = Bounds { low: [1, 1], high: [4, 1 << 60] }
   plan = Plan.new(bounds, [[0, -1]])
