@@ -1,6 +1,8 @@
 // What a table asks of the heap, which doesn't rest on the table's own count of what it stores.
 
+import random
 import sim
+import ./model { cells_in_order, random_wanted }
 
 // Each cell reads the one above and the one to its left, so the ring is one row long.
 fn grid(rows: Int, columns: Int, wanted: [Wanted<2>]) -> Table<Int, 2> {
@@ -51,6 +53,24 @@ test "a copy of an unwritten table takes no more than its ring and its wanted ce
   var numbers = copy blank
   expect sim.bytes_allocated(() => numbers.fill((_, [i, j]) => i + j)) <= (1025 + 1025) * 8
   expect numbers.get([9, 7]) == 16 and blank.stored_count() == 0
+}
+
+test "a table that's copied at any turn stays within its ring and its wanted cells" (seed: u64) {
+  var rng = random.new(seed)
+  bounds = Bounds { low: [1, 1], high: [4 + rng.below(30), 4 + rng.below(30)] }
+  wanted = random_wanted(edit rng, bounds)
+  var original = grid(bounds.high[0], bounds.high[1], wanted)
+  cells = cells_in_order(bounds, original.plan.order())
+  for cell in cells[..rng.below(1 + (cells.size >> rng.below(8)))] { original.set(cell, 1) }
+
+  used = sim.bytes_allocated(() => {
+    var numbers = copy original
+    numbers.fill((_, _) => 2)
+  })
+
+  // A list has room for at least four items.
+  kept = max(cells.count(cell => model.is_wanted(wanted, cell)), 4)
+  expect used <= original.plan.ring_size * 8 + kept * (8 + 8)
 }
 
 test "a plan counts wanted cells that wouldn't fit in memory" {
