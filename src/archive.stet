@@ -30,7 +30,11 @@ internal inline fn Archive.offer(edit self, position: Int, take value: T) {
     other == position or identical(@get(other), (old self).get(other))
   }
 
-  if @positions.get(@values.size) == position { @values.push(value) }
+  if @positions.get(@values.size) == position {
+    // This does nothing unless the archive is a copy, which has lost the room that `new` reserved.
+    @values.reserve_exact(@positions.size - @values.size)
+    @values.push(value)
+  }
 }
 
 internal fn Archive.get(self, position: Int) -> read T? {

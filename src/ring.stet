@@ -51,6 +51,8 @@ internal inline fn Ring.push(edit self, take value: T) -> T? {
 
   @pushed += 1
   if @slots.size < @capacity {
+    // This does nothing unless the ring is a copy, which has lost the room that `new` reserved.
+    @slots.reserve_exact(@capacity - @slots.size)
     @slots.push(value)
     @head += 1
     return none
