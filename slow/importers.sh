@@ -1,0 +1,37 @@
+#!/bin/sh
+# A program with a claim of its own proves some of this package's again, for its own tables, and
+# can't be released if that fails. This tries it in a new project, which takes minutes.
+
+set -e
+package=$(cd "$(dirname "$0")/.." && pwd)
+work=$(mktemp -d)
+trap 'rm -rf "$work"' EXIT
+
+cd "$work"
+stet new importer tool empty > /dev/null
+cd importer
+stet add "$package" local/folded
+
+prove_importer() {
+  axes=$1
+  cat > src/main.stet <<END
+import local/folded { Bounds, Table }
+
+fn twice(number: u8) -> Int {
+  claim result >= number
+
+  Int(number) * 2
+}
+
+fn main() {
+  first = [0; $axes]
+  var numbers = Table<Int, $axes>.new(Bounds { low: first, high: first }, [], [:row(0)])
+  numbers.fill((_, _) => twice(3))
+  Console.print("{numbers.get(first)}")
+}
+END
+  echo "$axes axes"
+  stet prove
+}
+
+prove_importer 36
