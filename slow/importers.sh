@@ -12,8 +12,8 @@ stet new importer tool empty > /dev/null
 cd importer
 stet add "$package" local/folded
 
-prove_importer() {
-  axes=$1
+# A table with 40 axes of two coordinates already has a trillion cells.
+for axes in 7 12 20 24 28 32 36 40; do
   cat > src/main.stet <<END
 import local/folded { Bounds, Table }
 
@@ -32,6 +32,4 @@ fn main() {
 END
   echo "$axes axes"
   stet prove
-}
-
-prove_importer 36
+done
