@@ -12,8 +12,8 @@ stet new importer tool empty > /dev/null
 cd importer
 stet add "$package" local/folded
 
-# A table with 40 axes of two coordinates already has a trillion cells.
-for axes in 7 12 20 24 28 32 36 40; do
+# An Int can count the cells of at most 62 axes that each have two coordinates.
+for axes in 7 12 20 24 28 32 36 40 62; do
   cat > src/main.stet <<END
 import local/folded { Bounds, Table }
 

@@ -8,6 +8,23 @@ proof fn one_axis<n>(layout: Layout<n>, from: [Int; n], to: [Int; n], axis: Size
   require every other in 0..n { other == axis or from[other] == to[other] }
   claim layout.position_of(to)
     == layout.position_of(from) + (to[axis] - from[axis]) * layout.strides[axis]
+
+  // An importer's table with over 30 axes needs this step.
+  one_term(layout, from, to, axis, n)
+}
+
+// Positions and lags are sums with a term for each axis, and changing one coordinate changes just
+// its term. Left to itself, the prover tries all the terms at once, which stops at about 30.
+proof fn one_term<n>(layout: Layout<n>, from: [Int; n], to: [Int; n], axis: Size, axes: Size) {
+  require axis < n, axes <= n
+  require every other in 0..n { other == axis or from[other] == to[other] }
+  decreases axes
+
+  spec change = if axis < axes { (to[axis] - from[axis]) * layout.strides[axis] } else { 0 }
+  claim layout.partial_position(to, axes) == layout.partial_position(from, axes) + change
+  claim layout.partial_lag(to, axes) == layout.partial_lag(from, axes) - change
+
+  if axes > 0 { one_term(layout, from, to, axis, axes - 1) }
 }
 
 // Two cells that differ only in the sweeps from this level inward are less than one pass of those
@@ -206,6 +223,9 @@ proof fn lag_along_one_axis<n>(layout: Layout<n>, from: [Int; n], to: [Int; n], 
   require axis < n
   require every other in 0..n { other == axis or from[other] == to[other] }
   claim layout.lag_of(to) == layout.lag_of(from) - (to[axis] - from[axis]) * layout.strides[axis]
+
+  // An importer's table with over 30 axes needs this step.
+  one_term(layout, from, to, axis, n)
 }
 
 // An order satisfies an offset exactly when the cell at that offset is written before its reader.
