@@ -123,6 +123,34 @@ test "a wanted row may reach the ends of Int" {
   expect numbers.get([least, column]) == column
 }
 
+// Moves each axis of a small table so that it touches one end of Int.
+fn expect_working_at_ends<n>(shape: Shape<n>, edit rng: random.Rng) {
+  if not has_order(shape.bounds, shape.offsets) { return }
+  var bounds = shape.bounds
+  for axis in 0..n {
+    length = bounds.high[axis] - bounds.low[axis]
+    bounds.low[axis] = if rng.below(2) == 0 { Int.min_value() } else { Int.max_value() - length }
+    bounds.high[axis] = bounds.low[axis] + length
+  }
+
+  wanted = random_wanted(edit rng, bounds)
+  var names = Table<Text, n>.new(bounds, shape.offsets, wanted)
+  unmoved = Plan.new(shape.bounds, shape.offsets)
+  expect names.plan.order() == unmoved.order() and names.plan.ring_size == unmoved.ring_size
+
+  names.fill((_, cell) => "{cell}")
+  for cell in cells_in_order(bounds, unmoved.order()) {
+    if is_wanted(wanted, cell) { expect names.get(cell) == "{cell}" }
+  }
+}
+
+test "a table works the same at the ends of Int" (seed: u64) {
+  var rng = random.new(seed)
+  expect_working_at_ends(random_shape<1>(edit rng, 12), edit rng)
+  expect_working_at_ends(random_shape<2>(edit rng, 6), edit rng)
+  expect_working_at_ends(random_shape<3>(edit rng, 4), edit rng)
+}
+
 unique type Token { number: Int }
 
 test "values needn't be copyable" {
