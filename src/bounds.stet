@@ -44,6 +44,14 @@ internal spec fn Bounds.partial_volume<n>(self, axes: Int) -> Int {
   @partial_volume(axes - 1) * max(@high[axes - 1] - @low[axes - 1] + 1, 0)
 }
 
+internal proof fn block_is_no_larger<n>(bounds: Bounds<n>, block: Bounds<n>, axes: Size) {
+  require bounds.has(block.low), bounds.has(block.high), axes <= n
+  decreases axes
+  claim block.partial_volume(axes) <= bounds.partial_volume(axes)
+
+  if axes > 0 { block_is_no_larger(bounds, block, axes - 1) }
+}
+
 // The package's other claims call `has`, `is_empty` and `fits`, so these say what those have to
 // mean. Don't write the code in terms of them, or one slip would change both.
 

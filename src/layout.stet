@@ -3,7 +3,7 @@
 
 part proofs/layout
 
-import ./bounds { Bounds }
+import ./bounds { Bounds, block_is_no_larger }
 import ./conflict { is_undecided, points_back, satisfies }
 
 pub type Direction = ascending | descending
@@ -120,7 +120,10 @@ internal inline fn Layout.position<n>(self, cell: [Int; n]) -> Int? {
 internal fn Layout.of_block<n>(self, block: Bounds<n>) -> Layout<n> {
   proved require @bounds.has(block.low), @bounds.has(block.high)
   claim result.bounds == block and result.cell_count == block.volume()
+  claim never panics
 
+  proof pass_within_volume(@bounds, @order, 0)
+  proof block_is_no_larger(@bounds, block, n)
   Layout.of(block, @order) else panic("a block has no more cells than its table")
 }
 

@@ -126,6 +126,7 @@ pub fn Plan.wanted_count<n>(self, wanted: [Wanted<n>]) -> i128 fails WantedError
   require n > 0
   claim succeeds == is_inside(wanted, @layout.bounds)
   claim if succeeds { result == wanted_volume(wanted, @layout.bounds) }
+  claim never panics
 
   count_wanted(@layout, wanted)
 }
