@@ -137,6 +137,15 @@ test "five and six axes are searched in full, where the rule of thumb would do w
   expect six.order()[5].axis == 0 and six.ring_size == 3
 }
 
+test "with seven axes, the rule of thumb comes before the tie between orders" {
+  plan = Plan.new(Bounds { low: [1; 7], high: [9, 1, 1, 1, 1, 1, 1] }, [[-1, 0, 0, 0, 0, 0, 0]])
+  expect plan.order() == [up(1), up(0), up(2), up(3), up(4), up(5), up(6)] and plan.ring_size == 1
+}
+
+test "a table with no cells has none that reads itself" {
+  expect Plan.new(Bounds { low: [1], high: [0] }, [[0]]).cell_count() == 0
+}
+
 fn expect_least_ring<n>(shape: Shape<n>) {
   best = least_wait_by_digits(shape.bounds, shape.offsets)
   plan = Plan.new(shape.bounds, shape.offsets) catch :no_order(_) {
