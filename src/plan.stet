@@ -107,6 +107,7 @@ pub fn Plan.new<n>(bounds: Bounds<n>, offsets: [[Int; n]]) -> Plan<n> fails Plan
   } by {
     // Any plan's order is one that the search had to beat, since it writes each read cell first.
     prove every offset in reads { satisfies(other.layout.order, offset) } by {
+      // A Plan's lags are all at least 1.
       satisfied_means_earlier(other.layout, offset)
     }
   }

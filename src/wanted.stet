@@ -67,6 +67,8 @@ internal fn wanted_positions<n>(layout: Layout<n>, wanted: [Wanted<n>]) -> List<
   for index, part in wanted {
     invariant positions.size <= wanted_volume(wanted[..index], layout.bounds)
     invariant every position in positions { position >= 0 }
+
+    // Dropping repeats loses no cell of the parts so far.
     invariant every cell: [Int; n] {
       if layout.bounds.has(cell) {
         positions.has(layout.position_of(cell)) == is_wanted(wanted[..index], cell)
