@@ -4,6 +4,7 @@ import ./bounds { Bounds }
 import ./conflict { find_conflict, is_satisfiable, satisfies, satisfies_all }
 import ./layout { Layout, Sweep, satisfied_means_earlier }
 import ./search { best_layout, longest_lag_of }
+import ./segments { Segments }
 import ./wanted { Wanted, WantedError, count_wanted, is_inside, wanted_volume }
 
 pub type PlanError =
@@ -131,3 +132,14 @@ pub fn Plan.wanted_count<n>(self, wanted: [Wanted<n>]) -> i128 fails WantedError
 
   count_wanted(@layout, wanted)
 }
+
+// The most values that filling and tracing would hold at once, besides the paths and one copy of
+// the wanted cells. That can be too many for an Int.
+pub fn Plan.traced_count<n>(self) -> i128 {
+  segments = @segments()
+
+  // The 1 is for the value that has just been worked out, and isn't in the ring yet.
+  segments.saved_room + segments.recall_room + @ring_size + 1
+}
+
+internal fn Plan.segments<n>(self) -> Segments { Segments.new(@layout.cell_count, @ring_size) }

@@ -193,3 +193,37 @@ test "offsets that chase each other round eight axes are refused, until any one 
   offsets.remove(each(0..8))
   expect longest_wait(bounds, Plan.new(bounds, offsets).order(), offsets) is not none
 }
+
+fn alignment_plan(letters: Int) -> Plan<2> {
+  Plan.new(Bounds { low: [0, 0], high: [letters, letters] }, [[-1, -1], [-1, 0], [0, -1]])
+}
+
+test "a plan says how many values tracing would hold" {
+  expect Plan.new(Bounds { low: [0], high: [99] }, [[-1]]).traced_count() <= 24
+  expect alignment_plan(5000).traced_count() <= 727_398
+  expect alignment_plan(100_000).traced_count() <= 63_646_827
+}
+
+// The limit is 2√(N × R), rounded up, plus 4R.
+fn expect_within_limit(cell_count: Int, ring_size: Int) {
+  plan = Plan.new(Bounds { low: [1], high: [cell_count] }, [[-ring_size]])
+  expect plan.cell_count() == cell_count and plan.ring_size == ring_size
+
+  // The figure is within the limit if this is below 2√(N × R). Its square may not fit in an i128,
+  // but a quarter of that does.
+  under = max(plan.traced_count() - 4 * i128(ring_size) - 1, 0)
+  expect (under / 2) * ((under + 1) / 2) < i128(cell_count) * ring_size
+}
+
+test "the figure for tracing is within its limit for every small table" {
+  for cell_count in 1..80 {
+    for ring_size in 1..max(cell_count, 2) { expect_within_limit(cell_count, ring_size) }
+  }
+
+  expect Plan.new(Bounds { low: [1], high: [0] }, [[-1]]).traced_count() <= 4
+}
+
+test "the figure for tracing is within its limit for huge tables too" {
+  cell_count = Int.max_value() - each(0, 1, 1 << 61, 1 << 62)
+  expect_within_limit(cell_count, each(1, 2, 1 << 31, 1 << 61, cell_count - 1))
+}
