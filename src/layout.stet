@@ -197,6 +197,23 @@ internal fn Layout.first_cell<n>(self) -> [Int; n]? {
   if @cell_count == 0 { none } else { @start }
 }
 
+// The cell at a position, or none just past the last one.
+internal fn Layout.cell_at<n>(self, position: Int) -> [Int; n]? {
+  require 0 <= position <= @cell_count
+
+  if position == @cell_count { return none }
+
+  var cell = @start, left = position
+  for level in 0..n {
+    axis = @order[level].axis
+    steps = left / @strides[axis]
+    cell[axis] += steps
+    left -= steps * @strides[axis]
+  }
+
+  cell
+}
+
 // Returns none after the last cell.
 internal inline fn Layout.cell_after<n>(self, cell: [Int; n]) -> [Int; n]? {
   require @bounds.has(cell)

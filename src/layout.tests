@@ -27,8 +27,9 @@ test "positions, lags and turns agree with nested loops in every order" {
     layout = laid_out(sample, order)
     cells = cells_in_order(sample, order)
     expect walk(layout) == cells and layout.cell_count == cells.size
+    expect layout.cell_at(cells.size) is none
     for position, cell in cells {
-      expect layout.position(cell) == position
+      expect layout.position(cell) == position and layout.cell_at(position) == cell
       if cells.find(moved(cell, [1, -2, 1])) is some(source) {
         expect layout.lag([1, -2, 1]) == position - source
       }
@@ -45,6 +46,7 @@ test "coordinates may reach the ends of Int" {
   for order in all_orders<2>() {
     layout = laid_out(bounds, order)
     expect walk(layout) == cells_in_order(bounds, order)
+    for position, cell in walk(layout) { expect layout.cell_at(position) == cell }
     expect layout.position([Int.max_value(), Int.min_value()]) is none
   }
 }
@@ -52,6 +54,7 @@ test "coordinates may reach the ends of Int" {
 test "a table may have as many cells as an Int can count" {
   layout = laid_out(Bounds { low: [1], high: [Int.max_value()] }, [down(0)])
   expect layout.cell_count == Int.max_value() and layout.position([1]) == Int.max_value() - 1
+  expect layout.cell_at(Int.max_value() - 1) == [1]
   expect Layout.of(Bounds { low: [0], high: [Int.max_value()] }, [up(0)]) is none
   expect Layout.of(Bounds { low: [1, 1], high: [1 << 32, 1 << 31] }, [up(0), up(1)]) is none
 }
