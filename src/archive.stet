@@ -2,8 +2,15 @@
 
 // Values leave the ring in order of position, so `values` lines up with the start of `positions`,
 // and only one position has to be looked at for each.
-internal type Archive<T: Owned> { positions: List<Int>, values: List<T> }
-  claim @values.size <= @positions.size
+internal type Archive<T: Owned> {
+  positions: List<Int>,
+  values: List<T>,
+
+  // How many of the values have been offered. There are only more after `move_to` has gone back.
+  // They stay where they are, so that tracing needs just one copy of them.
+  offered: Size,
+}
+  claim @offered <= @values.size <= @positions.size
   claim is_increasing(@positions)
 
 internal fn Archive.new(take positions: List<Int>) -> Archive<T> {
@@ -15,11 +22,11 @@ internal fn Archive.new(take positions: List<Int>) -> Archive<T> {
   // A list that grew by itself could take twice the memory.
   var values = List<T>()
   values.reserve_exact(positions.size)
-  Archive { positions, values }
+  Archive { positions, values, offered: 0 }
 }
 
-// How many values it holds.
-internal fn Archive.size(self) -> Size { @values.size }
+// How many values can be read.
+internal fn Archive.size(self) -> Size { @offered }
 
 // Keeps the value if its position was chosen. Each position has to be offered once, in order.
 internal inline fn Archive.offer(edit self, position: Int, take value: T) {
@@ -30,18 +37,31 @@ internal inline fn Archive.offer(edit self, position: Int, take value: T) {
     other == position or identical(@get(other), (old self).get(other))
   }
 
-  if @positions.get(@values.size) == position {
+  if @positions.get(@offered) != position { return }
+
+  if @offered < @values.size {
+    @values[@offered] = value
+  } else {
     // This does nothing unless the archive is a copy, which has lost the room that `new` reserved.
     @values.reserve_exact(@positions.size - @values.size)
     @values.push(value)
   }
+
+  @offered += 1
+}
+
+// Goes back or forward to where it was just before this position was offered.
+internal fn Archive.move_to(edit self, position: Int) {
+  proved require @has_kept(position)
+
+  @offered = @positions.partition_point(chosen => chosen < position)
 }
 
 internal fn Archive.get(self, position: Int) -> read T? {
-  claim (result is not none) == @positions[..@values.size].has(position)
+  claim (result is not none) == @positions[..@offered].has(position)
 
   index = @positions.partition_point(chosen => chosen < position)
-  if @positions.get(index) == position { @values.get(index) } else { none }
+  if index < @offered and @positions[index] == position { @values[index] } else { none }
 }
 
 internal spec fn Archive.wants(self, position: Int) -> Bool { @positions.has(position) }
@@ -51,7 +71,12 @@ internal spec fn Archive.room(self) -> Int { @positions.size }
 
 // It has been offered the positions before this one, and no others.
 internal spec fn Archive.has_reached(self, end: Int) -> Bool {
-  every index, position in @positions { (index < @values.size) == (position < end) }
+  every index, position in @positions { (index < @offered) == (position < end) }
+}
+
+// It has values for the chosen positions before this one, even if it has gone back since.
+internal spec fn Archive.has_kept(self, end: Int) -> Bool {
+  every index, position in @positions { index < @values.size or position >= end }
 }
 
 internal spec fn is_increasing(positions: [Int]) -> Bool {

@@ -63,6 +63,22 @@ internal inline fn Ring.push(edit self, take value: T) -> T? {
   replace(edit @slots[slot], value)
 }
 
+// Adds a copy of each value to a list, from the oldest to the newest.
+internal fn Ring.copy_to<T: Owned + Copy>(self, edit saved: List<T>) {
+  saved.extend(@slots[@head..])
+  saved.extend(@slots[..@head])
+}
+
+// Goes to where it was after so many pushes, given what `copy_to` added then.
+internal fn Ring.restore<T: Owned + Copy>(edit self, pushed: Int, saved: [T]) {
+  require saved.size == min(pushed, @capacity)
+
+  @slots.clear()
+  @slots.extend(saved)
+  @head = saved.size
+  @pushed = pushed
+}
+
 internal spec fn Ring.holds(self, position: Int) -> Bool {
   0 <= position < @pushed and position >= @pushed - @capacity
 }

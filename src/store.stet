@@ -193,7 +193,22 @@ pub fn Table.stored_count<T: Owned, n>(self) -> Int {
   @ring.size() + @archive.size()
 }
 
-inline fn Table.write_next<T: Owned, n>(edit self, cell: [Int; n], take value: T) {
+// Adds a copy of the ring's values to a list, for `restore`.
+internal fn Table.save_ring<T: Owned + Copy, n>(self, edit saved: List<T>) {
+  @ring.copy_to(edit saved)
+}
+
+// Goes back or forward to a turn that the table has been at, given the ring that was saved then.
+// Every read then gets the answer that it got at that turn.
+internal fn Table.restore<T: Owned + Copy, n>(edit self, turn: Int, saved: [T]) {
+  proved require @has_been_at(turn), saved.size == min(turn, @plan.ring_size)
+
+  @ring.restore(turn, saved)
+  @archive.move_to(max(0, turn - @ring.capacity))
+  @next_cell = @plan.layout.cell_at(turn)
+}
+
+internal inline fn Table.write_next<T: Owned, n>(edit self, cell: [Int; n], take value: T) {
   proved require @next_cell == cell
   claim @follows(old self, cell, old value)
 
@@ -216,6 +231,11 @@ pub spec fn Table.is_written<T: Owned, n>(self, cell: [Int; n]) -> Bool {
 // How many turns ago the cell was written.
 pub spec fn Table.age<T: Owned, n>(self, cell: [Int; n]) -> Int {
   @ring.pushed - @plan.layout.position_of(cell)
+}
+
+// The table has the wanted cells that had left the ring by this turn.
+internal spec fn Table.has_been_at<T: Owned, n>(self, turn: Int) -> Bool {
+  0 <= turn <= @plan.layout.cell_count and @archive.has_kept(max(0, turn - @ring.capacity))
 }
 
 // Whether the cell is at one of the declared offsets from the cell whose turn it is.

@@ -1,4 +1,5 @@
-// What a table asks of the heap, which doesn't rest on the table's own count of what it stores.
+// What a table asks of the heap, which doesn't rest on the table's own count of what it stores, and
+// how it goes back to an earlier turn.
 
 import random
 import sim
@@ -80,4 +81,36 @@ test "a plan counts wanted cells that wouldn't fit in memory" {
   expect plan.wanted_count([:row(2), column(7, 4), column(7, 0), :cell([2, 7])]) == (1 << 60) + 5
   expect plan.wanted_count([:block(bounds), :block(bounds)]) == i128(Int.max_value()) + 1
   expect plan.wanted_count([:row(2), :row(5)]) fails :not_in_table([5, 1])
+}
+
+// All that a calculation could learn from the table.
+fn answers(numbers: Table<Int, 2>, cells: [[Int; 2]]) -> ([Int; 2]?, Int, List<Text>) {
+  reads = cells.map(cell => { "{numbers.get(cell)}" } catch e { "{e}" })
+  (numbers.next_cell, numbers.stored_count(), reads)
+}
+
+test "a table that's restored to a turn answers as it did then, and goes on from there" (
+  seed: u64,
+) {
+  var rng = random.new(seed)
+  bounds = Bounds { low: [1, 1], high: [1 + rng.below(6), 1 + rng.below(6)] }
+  var numbers = grid(bounds.high[0], bounds.high[1], random_wanted(edit rng, bounds))
+  cells = cells_in_order(bounds, numbers.plan.order())
+  var rings = List.filled(cells.size + 1, List<Int>())
+  var first_time = List.filled(1, answers(numbers, cells))
+  for turn, cell in cells {
+    numbers.set(cell, turn)
+    numbers.save_ring(edit rings[turn + 1])
+    first_time.push(answers(numbers, cells))
+  }
+
+  for _ in 0..5 {
+    from = rng.below(cells.size + 1)
+    numbers.restore(from, rings[from])
+    expect answers(numbers, cells) == first_time[from]
+    for turn in from..min(from + rng.below(12), cells.size) {
+      numbers.set(cells[turn], turn)
+      expect answers(numbers, cells) == first_time[turn + 1]
+    }
+  }
 }
