@@ -4,6 +4,8 @@
 // Cells are written once each, in an order that the table picks, and are read by their full
 // coordinates. Only the latest ones are stored, in a ring that's just long enough for every cell to
 // read the cells at its offsets. Any rows or cells that are wanted at the end are kept as well.
+//
+// A path can be traced back through the cells that were forgotten, by working them out again.
 
 pub module
 
@@ -11,6 +13,8 @@ import ./src/bounds
 import ./src/layout
 import ./src/plan
 import ./src/store
+import ./src/traced
+import ./src/tracer
 import ./src/wanted
 
 pub type Table<T: Owned, n> = store.Table<T, n>
@@ -23,3 +27,6 @@ pub type Direction = layout.Direction
 pub type Sweep = layout.Sweep
 pub type Plan<n> = plan.Plan<n>
 pub type PlanError = plan.PlanError
+pub type Traced<T: Owned + Copy, n> = traced.Traced<T, n>
+pub type Step<T: Owned + Copy, n> = tracer.Step<T, n>
+pub type TraceError = traced.TraceError
