@@ -169,7 +169,7 @@ pub fn random_wanted<n>(edit rng: random.Rng, bounds: Bounds<n>) -> List<Wanted<
   wanted
 }
 
-fn random_cell<n>(edit rng: random.Rng, bounds: Bounds<n>) -> [Int; n] {
+pub fn random_cell<n>(edit rng: random.Rng, bounds: Bounds<n>) -> [Int; n] {
   var cell = bounds.low
   for axis in 0..n {
     cell[axis] += rng.below(bounds.high[axis] - bounds.low[axis] + 1)

@@ -1,0 +1,156 @@
+// Compares tracing with a model that keeps every value in a Map.
+
+import random
+import ./model {
+  Shape, cells_in_order, has_order, is_wanted, moved, random_cell, random_shape, random_wanted,
+}
+import ./plan { Plan }
+
+fn mixed(hash: Int, number: Int) -> Int { (hash * 8191 + number + 7).floor_mod(1_000_000_007) }
+
+const unwritten = -1
+const forgotten = -2
+
+// A value depends on the answer to a read of every cell of the table, errors included.
+fn hash_of_reads<n>(done: Table<Int, n>, cells: [[Int; n]]) -> Int {
+  var hash = 0
+  for cell in cells {
+    hash = mixed(hash, done.get(cell) catch e {
+      if e is :unwritten(_) { unwritten } else { forgotten }
+    })
+  }
+
+  hash
+}
+
+// What `hash_of_reads` should give for each cell.
+fn whole_table<n>(cells: [[Int; n]], ring_size: Int, wanted: [Wanted<n>]) -> Map<[Int; n], Int> {
+  var values = Map<[Int; n], Int>()
+  for turn, reader in cells {
+    var hash = 0
+    for at, cell in cells {
+      is_lost = at < turn - ring_size and not is_wanted(wanted, cell)
+      hash = mixed(hash, if is_lost { forgotten } else { values.get(cell) else unwritten })
+    }
+
+    values[reader] = hash
+  }
+
+  values
+}
+
+// A rule that depends on all that it's sure to be able to read, and on its notes of the path.
+fn choose_next<n, E>(
+  shape: Shape<n>,
+  kept: [[Int; n]],
+  cell: [Int; n],
+  edit notes: Int,
+  value_of: fn([Int; n]) -> Int fails E,
+) -> [Int; n]? fails E {
+  sources = shape.offsets.map(offset => moved(cell, offset)).filter(to => shape.bounds.has(to))
+  notes = mixed(notes, value_of(cell))
+  for other in sources + kept { notes = mixed(notes, value_of(other)) }
+  if not sources.is_empty() and notes % 30 != 0 { return sources[notes / 30 % sources.size] }
+  notes = 0
+  none
+}
+
+// Short offsets make for long paths, and for many segments.
+fn with_short_offsets<n>(shape: Shape<n>) -> Shape<n> {
+  var offsets = copy shape.offsets
+  for edit offset in offsets {
+    for axis in 0..n { offset[axis] = offset[axis].sign() }
+  }
+
+  Shape { ..shape, offsets }
+}
+
+// Moves each axis so that it touches one end of Int, but for the room that `moved` needs.
+fn near_ends_of_int<n>(shape: Shape<n>, edit rng: random.Rng) -> Shape<n> {
+  var bounds = shape.bounds
+  for axis in 0..n {
+    length = bounds.high[axis] - bounds.low[axis]
+    bounds.low[axis] = if rng.below(2) == 0 {
+      Int.min_value() + 1
+    } else {
+      Int.max_value() - length - 1
+    }
+
+    bounds.high[axis] = bounds.low[axis] + length
+  }
+
+  Shape { ..shape, bounds }
+}
+
+fn expect_same_paths<n>(drawn: Shape<n>, edit rng: random.Rng) {
+  shape = match rng.below(3) {
+    0 => drawn
+    1 => with_short_offsets(drawn)
+    else => near_ends_of_int(with_short_offsets(drawn), edit rng)
+  }
+
+  if not has_order(shape.bounds, shape.offsets) { return }
+  wanted = random_wanted(edit rng, shape.bounds)
+  plan = Plan.new(shape.bounds, shape.offsets)
+  cells = cells_in_order(shape.bounds, plan.order())
+  kept = cells.filter(cell => is_wanted(wanted, cell))
+  starts = List.filled_by(rng.below(5), _ => random_cell(edit rng, shape.bounds))
+  values = whole_table(cells, plan.ring_size, wanted)
+
+  var calls = List<[Int; n]>(), shown = List<[Int; n]>(), notes = 0
+  traced = Traced<Int, n>.new(
+    shape.bounds,
+    shape.offsets,
+    wanted,
+    compute: (done, cell) => {
+      calls.push(cell)
+      hash_of_reads(done, cells)
+    },
+    starts: filled => {
+      expect kept.all(cell => filled.get(cell) == values.get(cell))
+      starts
+    },
+    rule: (step, cell) => {
+      shown.push(cell)
+      for other in cells {
+        value = step.get(other) catch :forgotten(_) { continue }
+        expect value == values.get(other)
+      }
+
+      choose_next(shape, kept, cell, edit notes, other => step.get(other))
+    },
+  )
+
+  paths = starts.map(start => {
+    var path = List<[Int; n]>(), next = some(start)
+    while next is some(cell) {
+      path.push(cell)
+      next =
+        choose_next(shape, kept, cell, edit notes, other => values.get(other) else panic("outside"))
+    }
+
+    path
+  })
+
+  expect traced.paths == paths and shown == paths.flat_map(path => path)
+  expect kept.all(cell => traced.filled.get(cell) == values.get(cell))
+  expect traced.filled.next_cell is none
+
+  // A cell is worked out once in filling, and at most once for each path.
+  expect calls[..cells.size] == cells
+  expect cells.all(cell => calls.count(called => called == cell) <= 1 + starts.size)
+}
+
+test "a trace shows the values of a table that forgot nothing, and gives its paths" (seed: u64) {
+  set_time_limit(120s)
+  var rng = random.new(seed)
+  expect_same_paths(random_shape<1>(edit rng, 40), edit rng)
+  expect_same_paths(random_shape<2>(edit rng, 9), edit rng)
+  expect_same_paths(random_shape<3>(edit rng, 4), edit rng)
+}
+
+test "the same holds with five and seven axes" {
+  var rng = random.new(u64(each(0..30)))
+  expect_same_paths(random_shape<5>(edit rng, 3), edit rng)
+  expect_same_paths(random_shape<7>(edit rng, 2), edit rng)
+}
