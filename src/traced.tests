@@ -1,6 +1,8 @@
-// Compares tracing with a model that keeps every value in a Map.
+// Compares tracing with a model that keeps every value in a Map, and checks what it asks of the
+// heap.
 
 import random
+import sim
 import ./model {
   Shape, cells_in_order, has_order, is_wanted, moved, random_cell, random_shape, random_wanted,
 }
@@ -153,4 +155,44 @@ test "the same holds with five and seven axes" {
   var rng = random.new(u64(each(0..30)))
   expect_same_paths(random_shape<5>(edit rng, 3), edit rng)
   expect_same_paths(random_shape<7>(edit rng, 2), edit rng)
+}
+
+// What a trace asks of the heap for its values, apart from the wanted ones. Each path is one cell,
+// and the starts are far apart, so every segment is recalled.
+fn bytes_for_values(bounds: Bounds<2>, offsets: [[Int; 2]], wanted: [Wanted<2>]) -> Int {
+  plan = Plan.new(bounds, offsets)
+  starts = cells_in_order(bounds, plan.order()).chunks(97).map(run => run[run.size - 1])
+  for_trace = sim.bytes_allocated(() => {
+    _ = Traced<Int, 2>.new(
+      bounds,
+      offsets,
+      wanted,
+      (_, [i, j]) => i + j,
+      _ => starts,
+      (_, _) => none,
+    )
+  })
+
+  for_table = sim.bytes_allocated(() => { _ = Table<Int, 2>.new(bounds, offsets, wanted) })
+  for_paths = sim.bytes_allocated(() => {
+    var paths = List<List<[Int; 2]>>()
+    for start in copy starts {
+      var path = List<[Int; 2]>()
+      path.push(start)
+      paths.push(path)
+    }
+  })
+
+  // A list has room for at least four items.
+  for_trace - for_paths - for_table + max(plan.ring_size, 4) * 8
+}
+
+test "a trace allocates for the plan's figure, and for the wanted cells just once" {
+  bounds = Bounds { low: [1, 1], high: [each(41, 150), 40] }
+  offsets: List<[Int; 2]> = each([[-1, 0], [0, -1]], [[0, 4]], [[40, 39], [1, -39], [1, 39]])
+  wanted: List<Wanted<2>> = each([], [:block(bounds)])
+
+  // The figure also counts the value that's being worked out, which isn't on the heap.
+  expect bytes_for_values(bounds, offsets, wanted)
+    == (Plan.new(bounds, offsets).traced_count() - 1) * 8
 }
