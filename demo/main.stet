@@ -1,6 +1,6 @@
-// Three calculations that each declare what a cell reads, and leave the rest to the package.
+// Four calculations that each declare what a cell reads, and leave the rest to the package.
 
-import folded { Bounds, Table }
+import folded { Bounds, Table, Traced }
 
 // The cell [i, j] is the distance between the first i bytes of a and the first j bytes of b. Only
 // the last cell is wanted.
@@ -62,6 +62,41 @@ fn print_binomials() {
   _ = counts.get([5, 2]) catch e { Console.print("  {e}") }
 }
 
+// Prints one text above the other, with a dash wherever it skips one of the other's letters.
+fn print_alignment(a: Str, b: Str) {
+  last = [a.size, b.size]
+  traced = Traced<Int, 2>.new(
+    Bounds { low: [0, 0], high: last },
+    [[-1, -1], [-1, 0], [0, -1]],
+    wanted: [:cell(last)],
+    compute: (done, [i, j]) => {
+      if i == 0 or j == 0 { return i + j }
+      substitution = done.get([i - 1, j - 1]) + Int(a[i - 1] != b[j - 1])
+      min(substitution, min(done.get([i - 1, j]), done.get([i, j - 1])) + 1)
+    },
+    starts: _ => [last],
+    rule: (step, [i, j]) => {
+      here = step.get([i, j])
+      if i > 0 and j > 0 and here == step.get([i - 1, j - 1]) + Int(a[i - 1] != b[j - 1]) {
+        return [i - 1, j - 1]
+      }
+
+      if i > 0 and here == step.get([i - 1, j]) + 1 { return [i - 1, j] }
+      if j > 0 { [i, j - 1] } else { none }
+    },
+  )
+
+  path = traced.paths[0]
+  var above = "", below = ""
+  for at in reverse 1..path.size {
+    ([i, j], [next_i, next_j]) = (path[at], path[at - 1])
+    above.add(a[i..next_i].pad_end(1, '-'))
+    below.add(b[j..next_j].pad_end(1, '-'))
+  }
+
+  Console.print("{above}\n{below}\n{traced.filled.get(last)} edits")
+}
+
 fn print_plan(numbers: Table<Int, 2>) {
   sweeps = numbers.plan.order().map(sweep => "axis {sweep.axis} {sweep.direction.name}")
   Console.print("  went by {sweeps.join(", then ")}")
@@ -72,4 +107,5 @@ fn main() {
   print_edit_distance("table", "forgettable")
   print_longest_palindrome("characteristically")
   print_binomials()
+  print_alignment("kitten", "sitting")
 }

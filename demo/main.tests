@@ -1,6 +1,6 @@
 import system { FakeLog, FakeStdout }
 
-test "the demo prints its three answers, and how little each table stored" {
+test "the demo prints its answers, and how little each table stored" {
   var stdout = FakeStdout.new()
   code = with Console = edit stdout, Log = FakeLog.new() { main() }
   expect code == 0
@@ -15,6 +15,9 @@ test "the demo prints its three answers, and how little each table stored" {
       went by axis 0 ascending, then axis 1 descending
       stored 10 of 305 cells
       can't read [5, 2], which has been forgotten
+    kitten-
+    sitting
+    3 edits
 
     """
 }
