@@ -1,14 +1,17 @@
 // This file is only here for its proofs. A generic function is proved just for the types and sizes
 // that it's called with, so the calls here decide which tables README.md can name.
 
-import ./folded { Bounds, Plan, ReadError, Table, Wanted }
+import ./folded { Bounds, Plan, ReadError, Step, Table, Traced, Wanted }
 
-// `compute` stands for any function that a user could give `fill`, if it has no side effects.
-pub data Request<T: Owned, n> {
+// The functions stand for any that a user could give `fill` or `Traced.new`, if they have no side
+// effects.
+pub data Request<T: Owned + Copy, n> {
   bounds: Bounds<n>,
   offsets: List<[Int; n]>,
   wanted: List<Wanted<n>>,
   compute: fn(Table<T, n>, [Int; n]) -> T fails ReadError,
+  starts: fn(Table<T, n>) -> List<[Int; n]> fails ReadError,
+  rule: fn(Step<T, n>, [Int; n]) -> [Int; n]? fails ReadError,
 }
 
 // Has the package's claims proved for each of these tables.
@@ -32,13 +35,17 @@ pub fn use_plans(five: Request<Int, 5>, six: Request<Int, 6>) {
   _ = Plan.new(six.bounds, six.offsets)
 }
 
-fn use_every_call<T: Owned, n>(request: Request<T, n>) {
+fn use_every_call<T: Owned + Copy, n>(request: Request<T, n>) {
   var cells = Table<T, n>.new(request.bounds, request.offsets, request.wanted)
   cells.set(request.bounds.low, request.compute(cells, request.bounds.low))
   cells.fill(request.compute)
   _ = cells.get(request.bounds.high)
   _ = cells.stored_count()
   _ = cells.plan.wanted_count(request.wanted)
+  _ = cells.plan.traced_count()
+  _ = Traced<T, n>.new(
+    request.bounds, request.offsets, request.wanted, request.compute, request.starts, request.rule,
+  )
 }
 
 pub data Write { cell: [Int; 4], value: Text }

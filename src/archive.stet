@@ -17,7 +17,7 @@ internal fn Archive.new(take positions: List<Int>) -> Archive<T> {
   proved require is_increasing(positions)
   claim every position: Int { result.wants(position) == (old positions).has(position) }
   claim if every position in old positions { position >= 0 } { result.has_reached(0) }
-  claim result.room() <= old positions.size
+  claim result.room() <= old positions.size and result.is_blank()
 
   // A list that grew by itself could take twice the memory.
   var values = List<T>()
@@ -53,6 +53,7 @@ internal inline fn Archive.offer(edit self, position: Int, take value: T) {
 // Goes back or forward to where it was just before this position was offered.
 internal fn Archive.move_to(edit self, position: Int) {
   proved require @has_kept(position)
+  claim @has_reached(position) and @positions == old @positions and identical(@values, old @values)
 
   @offered = @positions.partition_point(chosen => chosen < position)
 }
@@ -69,6 +70,8 @@ internal spec fn Archive.wants(self, position: Int) -> Bool { @positions.has(pos
 // The most values that it will ever hold.
 internal spec fn Archive.room(self) -> Int { @positions.size }
 
+internal spec fn Archive.is_blank(self) -> Bool { @values.size == 0 }
+
 // It has been offered the positions before this one, and no others.
 internal spec fn Archive.has_reached(self, end: Int) -> Bool {
   every index, position in @positions { (index < @offered) == (position < end) }
@@ -77,6 +80,13 @@ internal spec fn Archive.has_reached(self, end: Int) -> Bool {
 // It has values for the chosen positions before this one, even if it has gone back since.
 internal spec fn Archive.has_kept(self, end: Int) -> Bool {
   every index, position in @positions { index < @values.size or position >= end }
+}
+
+// Each value that it has kept is the one at that position in the list.
+internal spec fn Archive.agrees_with(self, values: [T]) -> Bool {
+  every index in 0..@values.size {
+    identical(some(@values[index]), values.get(@positions[index]))
+  }
 }
 
 internal spec fn is_increasing(positions: [Int]) -> Bool {

@@ -176,7 +176,7 @@ internal fn Layout.add_positions<n>(self, block: Bounds<n>, edit positions: List
 // reader.
 internal fn Layout.lag<n>(self, offset: [Int; n]) -> Int {
   require @bounds.fits(offset)
-  claim result == @lag_of(offset)
+  claim result == @lag_of(offset) and result < @cell_count
   claim never panics
 
   var lag = 0
@@ -200,15 +200,23 @@ internal fn Layout.first_cell<n>(self) -> [Int; n]? {
 // The cell at a position, or none just past the last one.
 internal fn Layout.cell_at<n>(self, position: Int) -> [Int; n]? {
   require 0 <= position <= @cell_count
+  claim (result is none) == (position == @cell_count)
+  claim if result is some(cell) { @bounds.has(cell) and @position_of(cell) == position }
 
   if position == @cell_count { return none }
 
   var cell = @start, left = position
   for level in 0..n {
+    invariant @bounds.has(cell) and @position_of(cell) + left == position
+    invariant 0 <= left < pass_size(@bounds, @order, level)
+    invariant every inner in level..n { cell[@order[inner].axis] == @start[@order[inner].axis] }
+
     axis = @order[level].axis
-    steps = left / @strides[axis]
-    cell[axis] += steps
-    left -= steps * @strides[axis]
+    proof whole_strides(self, level, left)
+    moved = with_coordinate(cell, axis, @start[axis] + left / @strides[axis])
+    proof one_axis(self, cell, moved, axis)
+    cell = moved
+    left %= @strides[axis]
   }
 
   cell

@@ -4,7 +4,7 @@ import ./bounds { Bounds }
 import ./conflict { find_conflict, is_satisfiable, satisfies, satisfies_all }
 import ./layout { Layout, Sweep, satisfied_means_earlier }
 import ./search { best_layout, longest_lag_of }
-import ./segments { Segments }
+import ./segments { Segments, room_is_balanced }
 import ./wanted { Wanted, WantedError, count_wanted, is_inside, wanted_volume }
 
 pub type PlanError =
@@ -30,7 +30,7 @@ pub type Plan<n> {
 
   internal readonly offsets: ProofOnly<List<[Int; n]>>,
 }
-  claim @ring_size >= 1
+  claim 1 <= @ring_size <= max(@layout.cell_count, 1)
   // Each cell that's read is written before its reader, and is still in the ring.
   claim every offset in @offsets {
     if @layout.bounds.fits(offset) { 1 <= @layout.lag_of(offset) <= @ring_size }
@@ -86,7 +86,7 @@ pub fn Plan.new<n>(bounds: Bounds<n>, offsets: [[Int; n]]) -> Plan<n> fails Plan
   // the ring needs no spare slot.
   var ring_size = 1
   for index, offset in reads {
-    invariant ring_size >= 1
+    invariant 1 <= ring_size <= max(layout.cell_count, 1)
       and every earlier in reads[..index] { 1 <= layout.lag_of(earlier) <= ring_size }
 
     proof satisfied_means_earlier(layout, offset)
@@ -136,10 +136,17 @@ pub fn Plan.wanted_count<n>(self, wanted: [Wanted<n>]) -> i128 fails WantedError
 // The most values that filling and tracing would hold at once, besides the paths and one copy of
 // the wanted cells. That can be too many for an Int.
 pub fn Plan.traced_count<n>(self) -> i128 {
+  // It's at most 2√(N × R), rounded up, plus 4R.
+  spec under = result - 4 * @ring_size - 1
+  claim under < 0 or under * under < 4 * @cell_count() * @ring_size
+  claim never panics
+  claim terminates
+
   segments = @segments()
+  proof if segments.cell_count >= 1 { room_is_balanced(segments) }
 
   // The 1 is for the value that has just been worked out, and isn't in the ring yet.
-  segments.saved_room + segments.recall_room + @ring_size + 1
+  segments.saved_room() + segments.recall_room() + @ring_size + 1
 }
 
 internal fn Plan.segments<n>(self) -> Segments { Segments.new(@layout.cell_count, @ring_size) }

@@ -65,6 +65,12 @@ internal inline fn Ring.push(edit self, take value: T) -> T? {
 
 // Adds a copy of each value to a list, from the oldest to the newest.
 internal fn Ring.copy_to<T: Owned + Copy>(self, edit saved: List<T>) {
+  claim saved.size == old saved.size + @size()
+  claim every index in 0..old saved.size { identical(saved[index], (old saved)[index]) }
+  claim every index in old saved.size..saved.size {
+    identical(some(saved[index]), @get(@pushed - (saved.size - index)))
+  }
+
   saved.extend(@slots[@head..])
   saved.extend(@slots[..@head])
 }
@@ -72,6 +78,10 @@ internal fn Ring.copy_to<T: Owned + Copy>(self, edit saved: List<T>) {
 // Goes to where it was after so many pushes, given what `copy_to` added then.
 internal fn Ring.restore<T: Owned + Copy>(edit self, pushed: Int, saved: [T]) {
   require saved.size == min(pushed, @capacity)
+  claim @pushed == pushed and @capacity == old @capacity
+  claim every position in pushed - saved.size..pushed {
+    identical(@get(position), some(saved[position - (pushed - saved.size)]))
+  }
 
   @slots.clear()
   @slots.extend(saved)
@@ -81,4 +91,11 @@ internal fn Ring.restore<T: Owned + Copy>(edit self, pushed: Int, saved: [T]) {
 
 internal spec fn Ring.holds(self, position: Int) -> Bool {
   0 <= position < @pushed and position >= @pushed - @capacity
+}
+
+// Each value that it holds is the one at that position in the list.
+internal spec fn Ring.agrees_with(self, values: [T]) -> Bool {
+  every position: Int {
+    if @holds(position) { identical(@get(position), values.get(position)) }
+  }
 }

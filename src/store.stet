@@ -3,7 +3,7 @@
 import ./archive { Archive }
 import ./bounds { Bounds }
 import ./conflict { is_satisfiable }
-import ./layout { lag_is_constant, only_cell_there }
+import ./layout { lag_is_constant, only_cell_there, position_in_range }
 import ./plan { Plan, PlanError }
 import ./ring { Ring }
 import ./wanted {
@@ -46,7 +46,7 @@ pub type Table<T: Owned, n> {
 
   ring: Ring<T>,
   archive: Archive<T>,
-  wanted: ProofOnly<List<Wanted<n>>>,
+  internal readonly wanted: ProofOnly<List<Wanted<n>>>,
 }
   // What was declared never changes.
   claim every method { identical(@plan, old @plan) and @wanted == old @wanted }
@@ -83,6 +83,8 @@ pub fn Table.new<T: Owned, n>(
   claim if succeeds {
     every cell: [Int; n] { not result.is_written(cell) }
   }
+
+  claim if succeeds { result.is_blank() }
 
   // A table is refused exactly when it has one of three faults, and the failure names one it has.
   spec has_order = is_satisfiable(offsets.filter(offset => bounds.fits(offset)))
@@ -195,6 +197,16 @@ pub fn Table.stored_count<T: Owned, n>(self) -> Int {
 
 // Adds a copy of the ring's values to a list, for `restore`.
 internal fn Table.save_ring<T: Owned + Copy, n>(self, edit saved: List<T>) {
+  claim saved.size == old saved.size + min(@turn(), @plan.ring_size)
+  claim every index in 0..old saved.size { identical(saved[index], (old saved)[index]) }
+  claim every whole: List<T> {
+    if @agrees_with(whole) {
+      every index in old saved.size..saved.size {
+        identical(some(saved[index]), whole.get(@turn() - (saved.size - index)))
+      }
+    }
+  }
+
   @ring.copy_to(edit saved)
 }
 
@@ -202,13 +214,41 @@ internal fn Table.save_ring<T: Owned + Copy, n>(self, edit saved: List<T>) {
 // Every read then gets the answer that it got at that turn.
 internal fn Table.restore<T: Owned + Copy, n>(edit self, turn: Int, saved: [T]) {
   proved require @has_been_at(turn), saved.size == min(turn, @plan.ring_size)
+  claim @turn() == turn and @continues(old self)
+  claim every whole: List<T> {
+    if (old self).agrees_with(whole) and is_part_of(saved, whole, turn - saved.size) {
+      @agrees_with(whole)
+    }
+  }
 
   @ring.restore(turn, saved)
   @archive.move_to(max(0, turn - @ring.capacity))
   @next_cell = @plan.layout.cell_at(turn)
 }
 
-internal inline fn Table.write_next<T: Owned, n>(edit self, cell: [Int; n], take value: T) {
+// Works out the next cell, writes it and returns a copy of its value.
+internal inline fn Table.advance<T: Owned + Copy, n, E>(
+  edit self,
+  compute: fn(Table<T, n>, [Int; n]) -> T fails E,
+) -> T fails E {
+  proved require @turn() < @plan.cell_count()
+  claim @continues(old self)
+  claim if succeeds { @turn() == (old self).turn() + 1 }
+  claim every whole: List<T> {
+    if succeeds
+        and (old self).agrees_with(whole)
+        and is_whole_table(whole, @plan, @wanted, compute) {
+      @agrees_with(whole) and identical(some(result), whole.get(@turn() - 1))
+    }
+  }
+
+  cell = @next_cell else panic("a table that isn't full has a next cell")
+  value = compute(self, cell)
+  @write_next(cell, value)
+  value
+}
+
+inline fn Table.write_next<T: Owned, n>(edit self, cell: [Int; n], take value: T) {
   proved require @next_cell == cell
   claim @follows(old self, cell, old value)
 
@@ -233,9 +273,52 @@ pub spec fn Table.age<T: Owned, n>(self, cell: [Int; n]) -> Int {
   @ring.pushed - @plan.layout.position_of(cell)
 }
 
+// How many cells have been written.
+internal spec fn Table.turn<T: Owned, n>(self) -> Int { @ring.pushed }
+
+internal spec fn Table.is_blank<T: Owned, n>(self) -> Bool {
+  @ring.pushed == 0 and @archive.is_blank()
+}
+
 // The table has the wanted cells that had left the ring by this turn.
 internal spec fn Table.has_been_at<T: Owned, n>(self, turn: Int) -> Bool {
   0 <= turn <= @plan.layout.cell_count and @archive.has_kept(max(0, turn - @ring.capacity))
+}
+
+// This is the same table as `before`, and it can still go to any turn that that could.
+internal spec fn Table.continues<T: Owned, n>(self, before: Table<T, n>) -> Bool {
+  identical(@plan, before.plan) and @wanted == before.wanted and every turn: Int {
+    if before.has_been_at(turn) { @has_been_at(turn) }
+  }
+}
+
+// Each value in memory is the one at its position in the list.
+pub spec fn Table.agrees_with<T: Owned, n>(self, whole: [T]) -> Bool {
+  @ring.agrees_with(whole) and @archive.agrees_with(whole)
+}
+
+// The list is a table that forgot nothing. It has what `compute` gives each cell, in the order of
+// writing, whenever the values that can be read at that cell's turn are the list's own.
+pub spec fn is_whole_table<T: Owned, n, E>(
+  whole: [T],
+  plan: Plan<n>,
+  wanted: [Wanted<n>],
+  compute: fn(Table<T, n>, [Int; n]) -> T fails E,
+) -> Bool {
+  every done: Table<T, n> {
+    if identical(done.plan, plan)
+        and done.wanted == wanted
+        and done.agrees_with(whole)
+        and done.next_cell is some(cell)
+        and compute(done, cell) returns value {
+      identical(some(value), whole.get(done.turn()))
+    }
+  }
+}
+
+// The values are the list's, from the position `first` on.
+internal spec fn is_part_of<T: Owned>(values: [T], whole: [T], first: Int) -> Bool {
+  every index in 0..values.size { identical(some(values[index]), whole.get(first + index)) }
 }
 
 // Whether the cell is at one of the declared offsets from the cell whose turn it is.
@@ -310,4 +393,10 @@ proof fn reads_are_in_ring<T: Owned, n>(store: Table<T, n>, cell: [Int; n]) {
       lag_is_constant(layout, reader, offset, cell)
     }
   }
+}
+
+internal proof fn full_at_last_turn<T: Owned, n>(store: Table<T, n>) {
+  claim (store.next_cell is none) == (store.turn() == store.plan.cell_count())
+
+  if store.next_cell is some(cell) { position_in_range(store.plan.layout, cell) }
 }

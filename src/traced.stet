@@ -2,8 +2,8 @@
 
 import ./bounds { Bounds }
 import ./plan { PlanError }
-import ./store { Table }
-import ./tracer { Step, Tracer }
+import ./store { Table, is_whole_table }
+import ./tracer { Step, Tracer, is_step }
 import ./wanted { Wanted, WantedError }
 
 // Why a path can't be walked. A step's two cells are the current one and the rule's answer.
@@ -40,15 +40,50 @@ pub fn Traced.new<T: Owned + Copy, n, E>(
   rule: fn(Step<T, n>, [Int; n]) -> [Int; n]? fails E,
 ) -> Traced<T, n> fails PlanError | WantedError | TraceError | E {
   require n > 0
+  claim if succeeds {
+    result.filled.next_cell is none
+      and result.filled.plan.layout.bounds == bounds
+      and result.filled.wanted == wanted
+  }
+
+  claim if succeeds {
+    every path in result.paths { is_path(bounds, offsets, path) }
+  }
+
+  claim every whole: List<T> {
+    if succeeds and is_whole_table(whole, result.filled.plan, wanted, compute) {
+      result.filled.agrees_with(whole)
+    }
+  }
+
+  // The rule is shown a step of the declared table, with the values of one that forgot nothing.
+  claim before ask<T, n>(step, _) {
+    step.filled.plan.layout.bounds == bounds
+      and step.filled.plan.offsets == offsets
+      and step.filled.wanted == wanted
+      and every whole: List<T> {
+        if is_whole_table(whole, step.filled.plan, wanted, compute) { step.agrees_with(whole) }
+      }
+  }
 
   var tracer = Tracer.new(Table<T, n>.new(bounds, offsets, wanted), compute)
   chosen = starts(tracer.filled)
-  for start in chosen {
-    if not bounds.has(start) { fail TraceError.start_outside(copy start[..]) }
+  if chosen.first_where(start => not bounds.has(start)) is some(stray) {
+    fail TraceError.start_outside(copy stray[..])
   }
 
   var paths = List<List<[Int; n]>>()
-  for start in chosen { paths.push(walk(edit tracer, offsets, start, compute, rule)) }
+  spec plan = tracer.filled.plan
+  for start in chosen {
+    invariant identical(tracer.filled.plan, plan) and tracer.filled.wanted == wanted
+    invariant tracer.filled.next_cell is none
+    invariant every path in paths { is_path(bounds, offsets, path) }
+    invariant every whole: List<T> {
+      if is_whole_table(whole, plan, wanted, compute) { tracer.agrees_with(whole) }
+    }
+
+    paths.push(walk(edit tracer, offsets, start, compute, rule))
+  }
 
   Traced { filled: tracer.into_table(), paths }
 }
@@ -60,21 +95,50 @@ fn walk<T: Owned + Copy, n, E>(
   compute: fn(Table<T, n>, [Int; n]) -> T fails E,
   rule: fn(Step<T, n>, [Int; n]) -> [Int; n]? fails E,
 ) -> List<[Int; n]> fails TraceError | E {
+  proved require tracer.filled.next_cell is none, tracer.filled.has(start)
+
+  spec bounds = tracer.filled.plan.layout.bounds
   var path = List<[Int; n]>(), cell = start
   loop {
+    invariant tracer.filled.continues(old tracer.filled) and tracer.filled.next_cell is none
+    invariant is_path(bounds, offsets, path + [cell])
+    invariant every whole: List<T> {
+      if (old tracer).agrees_with(whole)
+          and is_whole_table(whole, tracer.filled.plan, tracer.filled.wanted, compute) {
+        tracer.agrees_with(whole)
+      }
+    }
+
     path.push(cell)
     position = tracer.filled.plan.layout.position(cell) else panic("a path stays in its table")
     tracer.recall(position, compute)
-    next = rule(tracer.step_at(position), cell) else return path
+    next = ask(tracer.step_at(cell), rule) else return path
     check_step(tracer.filled.plan.layout.bounds, offsets, cell, next)
     cell = next
   }
 }
 
+// A claim can name this function's calls, and not those of `rule`. So only call the rule from here.
+fn ask<T: Owned + Copy, n, E>(
+  step: Step<T, n>,
+  rule: fn(Step<T, n>, [Int; n]) -> [Int; n]? fails E,
+) -> [Int; n]? fails E {
+  rule(step, step.current)
+}
+
 fn check_step<n>(bounds: Bounds<n>, offsets: [[Int; n]], from: [Int; n], to: [Int; n])
     fails TraceError {
+  claim succeeds == (bounds.has(to) and is_step(offsets, from, to))
+
   if not bounds.has(to) { fail :step_outside(copy from[..], copy to[..]) }
   if not offsets.any(offset => every axis in 0..n { i128(from[axis]) + offset[axis] == to[axis] }) {
     fail :step_undeclared(copy from[..], copy to[..])
   }
+}
+
+// Its cells are in the table, and each is at one of the offsets from the one before.
+spec fn is_path<n>(bounds: Bounds<n>, offsets: [[Int; n]], path: [[Int; n]]) -> Bool {
+  path.size > 0
+    and (every cell in path { bounds.has(cell) })
+    and every at in 1..path.size { is_step(offsets, path[at - 1], path[at]) }
 }

@@ -14,7 +14,7 @@ fn expect_right_steps<n>(shape: Shape<n>, edit rng: random.Rng) {
   for _ in 0..10 {
     position = rng.below(cells.size)
     tracer.recall(position, (_, cell) => "{cell}")
-    step = tracer.step_at(position)
+    step = tracer.step_at(cells[position])
     for at, cell in cells {
       is_near = position - ring_size <= at <= position
       if is_near or at >= cells.size - ring_size or is_wanted(wanted, cell) {

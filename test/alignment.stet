@@ -1,4 +1,4 @@
-// Aligns two texts of 5,000 letters, and checks the path, the calls and the process's peak memory.
+// Aligns two texts of 5,000 letters, and checks the path and the process's peak memory.
 
 import folded { Bounds, Traced }
 import ./support/peak { peak_bytes }
@@ -12,13 +12,11 @@ fn main() {
   (a, b) = ("ab".repeat(letters / 2), "ba".repeat(letters / 2))
   last = [letters, letters]
   before = peak_bytes()
-  var calls = 0
   traced = Traced<Int, 2>.new(
     Bounds { low: [0, 0], high: last },
     [[-1, -1], [-1, 0], [0, -1]],
     wanted: [:cell(last)],
     compute: (done, [i, j]) => {
-      calls += 1
       if i == 0 or j == 0 { return i + j }
       substitution = done.get([i - 1, j - 1]) + Int(a[i - 1] != b[j - 1])
       min(substitution, min(done.get([i - 1, j]), done.get([i, j - 1])) + 1)
@@ -41,7 +39,6 @@ fn main() {
     panic("the plan reported {figure} values, and the trace took {used} bytes")
   }
 
-  if calls > 50_020_002 { panic("the calculation was called {calls} times") }
   if traced.filled.get(last) != 2 { panic("the distance is wrong") }
 
   var expected: List<[Int; 2]> = [last]

@@ -228,3 +228,23 @@ test "reads at no offset get the same answers when a cell is worked out again" {
   expect seen[99] == 1049 and seen[53] == 1003 and seen[52] == 1002 and seen[51] == 1
   expect seen[..=50].all(value => value == 0) and traced.filled.plan.traced_count() <= 24
 }
+
+// test/alignment.stet checks this path and its memory. It can't count calls, since the package's
+// claims are proved for each script, and are about a calculation with no side effects.
+test "two long texts are aligned in at most two calls for each cell" {
+  set_time_limit(120s)
+  (a, b) = ("ab".repeat(2500), "ba".repeat(2500))
+  var calls = 0
+  traced = Traced<Int, 2>.new(
+    Bounds { low: [0, 0], high: [5000, 5000] },
+    edits,
+    compute: (done, cell) => {
+      calls += 1
+      distance(done, cell, a, b)
+    },
+    starts: _ => [[5000, 5000]],
+    rule: (step, cell) => undo_edit(step, cell, a, b),
+  )
+
+  expect traced.paths[0].size == 5002 and calls <= 50_020_002
+}

@@ -63,6 +63,28 @@ proof fn one_more_digit(digit: Int, base: Int, unit: Int) {
   claim if digit < 0 { digit * unit <= -unit }
 }
 
+// Less than a pass of a sweep is some steps along its axis, and then less than a pass of the next.
+proof fn whole_strides<n>(layout: Layout<n>, level: Size, turns: Int) {
+  require level < n, not layout.bounds.is_empty()
+  require 0 <= turns < pass_size(layout.bounds, layout.order, level)
+
+  spec axis = layout.order[level].axis
+  spec stride = layout.strides[axis]
+  spec unit = pass_size(layout.bounds, layout.order, level + 1)
+  claim stride != 0 and turns == turns / stride * stride + turns % stride
+  claim 0 <= turns % stride < unit
+  claim layout.bounds.low[axis] <= layout.start[axis] + turns / stride <= layout.bounds.high[axis]
+
+  prove is_laid_out(layout.bounds, layout.order, level, layout.start, layout.strides)
+  one_digit(turns, layout.bounds.high[axis] - layout.bounds.low[axis] + 1, unit)
+}
+
+proof fn one_digit(number: Int, base: Int, unit: Int) {
+  require unit >= 1, 0 <= number < base * unit
+  claim 0 <= number / unit < base and number / -unit == -(number / unit)
+  claim 0 <= number % unit < unit and number % -unit == number % unit
+}
+
 internal proof fn position_in_range<n>(layout: Layout<n>, cell: [Int; n]) {
   require layout.bounds.has(cell)
   claim 0 <= layout.position_of(cell) < layout.cell_count
