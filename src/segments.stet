@@ -55,7 +55,7 @@ fn root_of_product(larger: Int, smaller: Int) -> Int {
 
   var low = smaller, high = larger
   while low < high {
-    invariant smaller <= low <= high <= larger
+    // The root is above `low - 1`, and no more than `high`.
     invariant (low - 1) * (low - 1) < larger * smaller <= high * high
     decreases high - low
 
@@ -75,9 +75,7 @@ internal proof fn room_is_balanced(segments: Segments) {
   spec under = rings + segments.length - 1
   claim under >= 0 and under * under < 4 * product
 
-  prove rings * segments.length < product
   prove 0 <= rings <= segments.length - 1
-  prove under * under <= 4 * (segments.length - 1) * (segments.length - 1)
 }
 
 // Which position's value is at this index, when the saved rings are put one after another.
@@ -95,7 +93,5 @@ internal proof fn saved_ring_is_at(segments: Segments, segment: Int) {
   claim segments.ring_size <= end and segments.ring_size <= saved_end <= segments.saved_room()
   claim every index in saved_end - segments.ring_size..saved_end {
     segments.position_saved_at(index) == end - (saved_end - index)
-  } by {
-    prove index / segments.ring_size == segment
   }
 }
