@@ -15,7 +15,7 @@ stet add "$package" local/folded
 # An Int can count the cells of at most 62 axes that each have two coordinates.
 for axes in 7 12 20 24 28 32 36 40 62; do
   cat > src/main.stet <<END
-import local/folded { Bounds, Table }
+import local/folded { Bounds, Table, Traced }
 
 fn twice(number: u8) -> Int {
   claim result >= number
@@ -28,6 +28,24 @@ fn main() {
   var numbers = Table<Int, $axes>.new(Bounds { low: first, high: first }, [], [:row(0)])
   numbers.fill((_, _) => twice(3))
   Console.print("{numbers.get(first)}")
+
+  // The calculation and the rule have side effects, unlike those in the package's own proofs.
+  var calls = 0, total = 0
+  traced = Traced<Int, $axes>.new(
+    Bounds { low: first, high: first },
+    [],
+    compute: (_, _) => {
+      calls += 1
+      twice(3)
+    },
+    starts: _ => [first],
+    rule: (step, cell) => {
+      total += step.get(cell)
+      none
+    },
+  )
+
+  Console.print("{traced.paths} {calls} {total}")
 }
 END
   echo "$axes axes"
