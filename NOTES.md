@@ -29,4 +29,5 @@
 - Every start is checked before any path is walked, and the failure names the first that's outside the table.
 - A step that's both outside the table and at no declared offset fails for being outside.
 - A rule can also read the ring's worth of cells before the current one, and the last ring's worth of the table. Any other cell of the table that isn't wanted is `:forgotten`, even if it's in memory, so no read depends on an earlier path.
+- When a cell is worked out again, `next_cell` and `stored_count()` also answer as they did the first time.
 - A failure ends the whole call, and gives no table and none of the paths that were finished.
