@@ -3,7 +3,8 @@
 //
 // Cells are written once each, in an order that the table picks, and are read by their full
 // coordinates. Only the latest ones are stored, in a ring that's just long enough for every cell to
-// read the cells at its offsets. Any rows or cells that are wanted at the end are kept as well.
+// read the cells at its offsets. Any rows or cells that are wanted at the end are kept as well,
+// and more can be asked for on the way.
 //
 // A path can be traced back through the cells that were forgotten, by working them out again.
 
@@ -20,6 +21,7 @@ import ./src/wanted
 pub type Table<T: Owned, n> = store.Table<T, n>
 pub type ReadError = store.ReadError
 pub type WriteError = store.WriteError
+pub type RequestError = store.RequestError
 pub type Bounds<n> = bounds.Bounds<n>
 pub type Wanted<n> = wanted.Wanted<n>
 pub type WantedError = wanted.WantedError

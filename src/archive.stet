@@ -1,5 +1,7 @@
 // Keeps the values at chosen positions, once the ring has dropped them.
 
+import ./requested { Requested }
+
 // Values leave the ring in order of position, so `values` lines up with the start of `positions`,
 // and only one position has to be looked at for each.
 internal type Archive<T: Owned> {
@@ -9,6 +11,9 @@ internal type Archive<T: Owned> {
   // How many of the values have been offered. There are only more after `move_to` has gone back.
   // They stay where they are, so that tracing needs just one copy of them.
   offered: Size,
+
+  // The other positions, which were chosen after `new`.
+  requested: Requested<T>,
 }
   claim @offered <= @values.size <= @positions.size
   claim is_increasing(@positions)
@@ -22,11 +27,17 @@ internal fn Archive.new(take positions: List<Int>) -> Archive<T> {
   // A list that grew by itself could take twice the memory.
   var values = List<T>()
   values.reserve_exact(positions.size)
-  Archive { positions, values, offered: 0 }
+  Archive { positions, values, offered: 0, requested: Requested.new() }
 }
 
 // How many values can be read.
-internal fn Archive.size(self) -> Size { @offered }
+internal fn Archive.size(self) -> Size { @offered + @requested.size() }
+
+// Chooses more positions, when those before `end` have been offered.
+internal fn Archive.choose(edit self, take more: List<Int>, end: Int) {
+  more.retain(position => position >= end and @positions.get(@count_before(position)) != position)
+  @requested.choose(more)
+}
 
 // Keeps the value if its position was chosen. Each position has to be offered once, in order.
 internal inline fn Archive.offer(edit self, position: Int, take value: T) {
@@ -37,7 +48,10 @@ internal inline fn Archive.offer(edit self, position: Int, take value: T) {
     other == position or identical(@get(other), (old self).get(other))
   }
 
-  if @positions.get(@offered) != position { return }
+  if @positions.get(@offered) != position {
+    @requested.offer(position, value)
+    return
+  }
 
   if @offered < @values.size {
     @values[@offered] = value
@@ -55,14 +69,19 @@ internal fn Archive.move_to(edit self, position: Int) {
   proved require @has_kept(position)
   claim @has_reached(position) and @positions == old @positions and identical(@values, old @values)
 
-  @offered = @positions.partition_point(chosen => chosen < position)
+  @offered = @count_before(position)
 }
 
 internal fn Archive.get(self, position: Int) -> read T? {
   claim (result is not none) == @positions[..@offered].has(position)
 
-  index = @positions.partition_point(chosen => chosen < position)
-  if index < @offered and @positions[index] == position { @values[index] } else { none }
+  index = @count_before(position)
+  if index < @offered and @positions[index] == position { return @values[index] }
+  @requested.get(position)
+}
+
+fn Archive.count_before(self, position: Int) -> Size {
+  @positions.partition_point(chosen => chosen < position)
 }
 
 internal spec fn Archive.wants(self, position: Int) -> Bool { @positions.has(position) }

@@ -22,8 +22,9 @@ internal fn Requested.choose(edit self, positions: [Int]) {
 }
 
 // Keeps the value if its position was chosen. Each position has to be offered once, in order.
-internal fn Requested.offer(edit self, position: Int, take value: T) {
-  if not @waiting.swap_remove(position) { return }
+internal inline fn Requested.offer(edit self, position: Int, take value: T) {
+  // Most tables never ask for more, and their writes shouldn't pay for a call.
+  if @waiting.is_empty() or not @waiting.swap_remove(position) { return }
 
   // These do nothing unless this is a copy, which has lost the room that `choose` reserved.
   @positions.reserve_exact(@waiting.size + 1)

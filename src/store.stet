@@ -7,7 +7,8 @@ import ./layout { lag_is_constant, only_cell_there, position_in_range }
 import ./plan { Plan, PlanError }
 import ./ring { Ring }
 import ./wanted {
-  Wanted, WantedError, is_inside, is_stray, is_wanted, wanted_positions, wanted_volume,
+  Wanted, WantedError, count_wanted, is_inside, is_stray, is_wanted, wanted_positions,
+  wanted_volume,
 }
 
 // Why a cell can't be read. The package's failures hold lists and not arrays, so that they're the
@@ -34,6 +35,17 @@ WriteError is Shown {
       :already_written(cell) => "can't write {cell}, which has been written already"
       :too_early(cell) => "can't write {cell} until the cells before it have been written"
     }
+  }
+}
+
+// Why a cell of the table can't be asked for. It's no case of WantedError, since making a table
+// can't fail this way, and its callers shouldn't have to handle it.
+pub type RequestError = | already_forgotten(List<Int>)
+
+RequestError is Shown {
+  fn text(self) -> Text {
+    :already_forgotten(cell) = self
+    "can't keep {cell}, which has been forgotten already"
   }
 }
 
@@ -188,6 +200,21 @@ pub fn Table.fill<T: Owned, n, E>(edit self, compute: fn(Table<T, n>, [Int; n]) 
   }
 }
 
+// Makes more cells wanted, from now on. One that has been written must still be readable, or the
+// whole request is refused.
+pub fn Table.ask_for<T: Owned, n>(edit self, parts: [Wanted<n>]) fails WantedError | RequestError {
+  // The parts are checked before their cells are listed, which may take more memory than there is.
+  _ = count_wanted(@plan.layout, parts)
+  for part in parts {
+    block = part.as_block(@plan.layout.bounds)
+    if block.is_empty() { continue }
+    if @first_forgotten(block) is some(cell) { fail RequestError.already_forgotten(copy cell[..]) }
+  }
+
+  @archive.choose(wanted_positions(@plan.layout, parts), @dropped_count())
+  @wanted = proof_only(@wanted + parts)
+}
+
 // How many values are in memory now.
 pub fn Table.stored_count<T: Owned, n>(self) -> Int {
   claim result <= @plan.ring_size + wanted_volume(@wanted, @plan.layout.bounds)
@@ -257,6 +284,25 @@ inline fn Table.write_next<T: Owned, n>(edit self, cell: [Int; n], take value: T
   if take @ring.push(value) is some(dropped) { @archive.offer(oldest, dropped) }
   @next_cell = @plan.layout.cell_after(cell)
 }
+
+// The block's cells are visited in the order of writing, and only up to those in the ring.
+fn Table.first_forgotten<T: Owned, n>(self, block: Bounds<n>) -> [Int; n]? {
+  proved require @has(block.low), @has(block.high)
+
+  inner = @plan.layout.of_block(block)
+  var next = inner.first_cell()
+  while next is some(cell) {
+    position = @plan.layout.position(cell) else panic("a block's cells are in its table")
+    if position >= @dropped_count() { return none }
+    if @archive.get(position) is none { return cell }
+    next = inner.cell_after(cell)
+  }
+
+  none
+}
+
+// How many cells have left the ring.
+fn Table.dropped_count<T: Owned, n>(self) -> Int { @ring.pushed - @ring.size() }
 
 // The claims above are written in these terms.
 

@@ -108,7 +108,7 @@ fn drop_repeats(edit positions: List<Int>) {
   positions.dedup()
 }
 
-fn Wanted.as_block<n>(self, bounds: Bounds<n>) -> Bounds<n> {
+internal fn Wanted.as_block<n>(self, bounds: Bounds<n>) -> Bounds<n> {
   require n > 0
   claim every cell: [Int; n] { result.has(cell) == @names(bounds, cell) }
 
