@@ -1,6 +1,10 @@
-// Worked examples of asking for more cells, as a user of the package would write them.
+// Asking for more cells, in worked examples and then against a model.
 
-import folded { Bounds, RequestError, Table, Wanted }
+import folded { Bounds, RequestError, Table, Traced, Wanted }
+import random
+import /src/model {
+  Shape, cells_in_order, has_order, is_wanted, random_cell, random_shape, random_wanted,
+}
 
 fn grid(wanted: [Wanted<2>] = []) -> Table<Int, 2> {
   Table<Int, 2>.new(Bounds { low: [0, 0], high: [4, 2] }, [[-1, 0], [0, -1]], wanted)
@@ -131,4 +135,100 @@ test "a table can be asked for values that can't be copied" {
   tokens.ask_for([:cell([0]), :cell([2])])
   tokens.fill((_, [i]) => Token { number: i })
   expect tokens.get([0]).number == 70 and tokens.get([2]).number == 2
+}
+
+// Writes the rest of a table in which each cell holds its own name. Drawn requests are made on the
+// way, and once it's full. The model is just the parts that have been accepted.
+fn expect_right_requests<n>(
+  take names: Table<Text, n>,
+  bounds: Bounds<n>,
+  take wanted: List<Wanted<n>>,
+  edit rng: random.Rng,
+) {
+  (order, ring_size) = (names.plan.order(), names.plan.ring_size)
+  cells = cells_in_order(bounds, order)
+  first_turn = cells.find_where(cell => names.next_cell == cell) else cells.size
+  for turn in first_turn..=cells.size {
+    forgotten = cells[..max(turn - ring_size, 0)].filter(cell => not is_wanted(wanted, cell))
+    while rng.below(3) == 0 {
+      var parts = if rng.below(3) == 0 {
+        random_wanted(edit rng, bounds)
+      } else {
+        List<Wanted<n>>()
+      }
+
+      // This cell is in the ring, or just past either end of it.
+      if cells.get(turn - rng.below(ring_size + 2)) is some(near) { parts.push(:cell(near)) }
+
+      lost = parts.flat_map(part => forgotten.filter(cell => is_wanted([part], cell)))
+      if rng.below(6) == 0 {
+        stray = [Int.min_value(); n]
+        parts.insert(rng.below(parts.size + 1), :cell(stray))
+        expect names.ask_for(parts) fails :not_in_table(named) and named == stray[..]
+      } else if lost.first() is some(first) {
+        expect names.ask_for(parts) fails :already_forgotten(named) and named == first[..]
+      } else {
+        names.ask_for(parts)
+        wanted.extend(parts)
+      }
+    }
+
+    expect names.plan.order() == order and names.plan.ring_size == ring_size
+    expect names.next_cell == cells.get(turn) and names.stored_count() == turn - forgotten.size
+    for at, cell in cells {
+      if at >= turn {
+        expect names.get(cell) fails :unwritten(_)
+      } else if forgotten.has(cell) {
+        expect names.get(cell) fails :forgotten(_)
+      } else {
+        expect names.get(cell) == "{cell}"
+      }
+    }
+
+    if cells.get(turn) is some(cell) { names.set(cell, "{cell}") }
+  }
+}
+
+fn ask_new_table<n>(shape: Shape<n>, edit rng: random.Rng) {
+  if not has_order(shape.bounds, shape.offsets) { return }
+  wanted = random_wanted(edit rng, shape.bounds)
+  names = Table<Text, n>.new(shape.bounds, shape.offsets, wanted)
+  expect_right_requests(names, shape.bounds, wanted, edit rng)
+}
+
+test "at any turn, a request keeps all of its cells or changes nothing" (seed: u64) {
+  var rng = random.new(seed)
+  ask_new_table(random_shape<1>(edit rng, 20), edit rng)
+  ask_new_table(random_shape<2>(edit rng, 6), edit rng)
+  ask_new_table(random_shape<3>(edit rng, 4), edit rng)
+  ask_new_table(random_shape<5>(edit rng, 2), edit rng)
+}
+
+// A calculation can copy the table that it's shown. When a cell is worked out again, that table has
+// gone back to an earlier turn, and still holds wanted values from later ones.
+fn ask_traced_tables<n>(shape: Shape<n>, edit rng: random.Rng) {
+  if not has_order(shape.bounds, shape.offsets) { return }
+  wanted = random_wanted(edit rng, shape.bounds)
+  start = random_cell(edit rng, shape.bounds)
+  var last_shown = Table<Text, n>.new(shape.bounds, shape.offsets, wanted)
+  traced = Traced<Text, n>.new(
+    shape.bounds,
+    shape.offsets,
+    wanted,
+    compute: (done, cell) => {
+      last_shown = done
+      "{cell}"
+    },
+    starts: _ => [start],
+    rule: (_, _) => none,
+  )
+
+  expect_right_requests(last_shown, shape.bounds, wanted, edit rng)
+  expect_right_requests(traced.filled, shape.bounds, wanted, edit rng)
+}
+
+test "a table that comes out of a trace takes requests like any other" (seed: u64) {
+  var rng = random.new(seed)
+  ask_traced_tables(random_shape<1>(edit rng, 20), edit rng)
+  ask_traced_tables(random_shape<2>(edit rng, 6), edit rng)
 }
