@@ -114,3 +114,19 @@ test "a table that's restored to a turn answers as it did then, and goes on from
     }
   }
 }
+
+test "a request reserves its cells' room, so filling takes no more memory" {
+  var numbers = grid(300, 65, [:row(3)])
+  numbers.ask_for([column(7, 300), :row(4)])
+  numbers.ask_for([column(9, 300)])
+  expect sim.bytes_allocated(() => numbers.fill((_, [i, j]) => i + j)) == 0
+  expect numbers.get([100, 9]) == 109
+}
+
+test "a copy reserves the room of its requested cells again, and no more" {
+  var asked = grid(3000, 65, [])
+  asked.ask_for([column(7, 1025)])
+  var numbers = copy asked
+  expect sim.bytes_allocated(() => numbers.fill((_, [i, j]) => i + j)) == 65 * 8 + 1025 * (8 + 8)
+  expect numbers.get([9, 7]) == 16 and asked.stored_count() == 0
+}
