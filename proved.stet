@@ -38,6 +38,7 @@ pub fn use_plans(five: Request<Int, 5>, six: Request<Int, 6>) {
 fn use_every_call<T: Owned + Copy, n>(request: Request<T, n>) {
   var cells = Table<T, n>.new(request.bounds, request.offsets, request.wanted)
   cells.set(request.bounds.low, request.compute(cells, request.bounds.low))
+  cells.ask_for(request.wanted)
   cells.fill(request.compute)
   _ = cells.get(request.bounds.high)
   _ = cells.stored_count()
@@ -82,6 +83,28 @@ pub fn read_wanted_row(
   var cells = Table<Text, 4>.new(bounds, offsets, wanted) catch _ { return none }
   cells.fill((_, next) => values.get(next) else "")
   cells.get(cell)
+}
+
+// A cell that's asked for just after it's written is never refused, and keeps its value through any
+// later writes and requests, whether or not those succeed.
+pub fn write_ask_then_read(
+  edit cells: Table<Text, 4>,
+  first: Write,
+  later: [(Write, List<Wanted<4>>)],
+) -> Text {
+  claim succeeds == (old cells.next_cell == first.cell)
+  claim if succeeds { result == first.value }
+
+  cells.set(first.cell, first.value)
+  cells.ask_for([:cell(first.cell)])
+  for (write, parts) in later {
+    invariant cells.wants(first.cell) and cells.stored(first.cell) == first.value
+
+    cells.set(write.cell, write.value) catch _ {}
+    cells.ask_for(parts) catch _ {}
+  }
+
+  cells.get(first.cell)
 }
 
 // A calculation that only reads at its declared offsets never meets an error. `source` and `offset`

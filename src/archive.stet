@@ -17,6 +17,8 @@ internal type Archive<T: Owned> {
 }
   claim @offered <= @values.size <= @positions.size
   claim is_increasing(@positions)
+  // No value is kept twice.
+  claim every position in @positions { not @requested.wants(position) }
 
 internal fn Archive.new(take positions: List<Int>) -> Archive<T> {
   proved require is_increasing(positions)
@@ -35,6 +37,15 @@ internal fn Archive.size(self) -> Size { @offered + @requested.size() }
 
 // Chooses more positions, when those before `end` have been offered.
 internal fn Archive.choose(edit self, take more: List<Int>, end: Int) {
+  proved require @has_reached(end)
+  claim @has_reached(end) and @size() == (old self).size()
+  claim @room() <= (old self).room() + old more.size
+  claim every position: Int { identical(@get(position), (old self).get(position)) }
+  claim every position: Int {
+    @wants(position)
+      == ((old self).wants(position) or (position >= end and (old more).has(position)))
+  }
+
   more.retain(position => position >= end and @positions.get(@count_before(position)) != position)
   @requested.choose(more)
 }
@@ -42,7 +53,8 @@ internal fn Archive.choose(edit self, take more: List<Int>, end: Int) {
 // Keeps the value if its position was chosen. Each position has to be offered once, in order.
 internal inline fn Archive.offer(edit self, position: Int, take value: T) {
   proved require @has_reached(position)
-  claim @has_reached(position + 1) and @positions == old @positions
+  claim @has_reached(position + 1) and @positions == old @positions and @room() == (old self).room()
+  claim every other: Int { @wants(other) == (old self).wants(other) }
   claim if @wants(position) { identical(@get(position), some(old value)) }
   claim every other: Int {
     other == position or identical(@get(other), (old self).get(other))
@@ -73,7 +85,8 @@ internal fn Archive.move_to(edit self, position: Int) {
 }
 
 internal fn Archive.get(self, position: Int) -> read T? {
-  claim (result is not none) == @positions[..@offered].has(position)
+  claim (result is not none)
+    == (@positions[..@offered].has(position) or @requested.get(position) is not none)
 
   index = @count_before(position)
   if index < @offered and @positions[index] == position { return @values[index] }
@@ -84,26 +97,31 @@ fn Archive.count_before(self, position: Int) -> Size {
   @positions.partition_point(chosen => chosen < position)
 }
 
-internal spec fn Archive.wants(self, position: Int) -> Bool { @positions.has(position) }
+internal spec fn Archive.wants(self, position: Int) -> Bool {
+  @positions.has(position) or @requested.wants(position)
+}
 
-// The most values that it will ever hold.
-internal spec fn Archive.room(self) -> Int { @positions.size }
+// The most values that it will hold, unless more are chosen.
+internal spec fn Archive.room(self) -> Int { @positions.size + @requested.room() }
 
-internal spec fn Archive.is_blank(self) -> Bool { @values.size == 0 }
+internal spec fn Archive.is_blank(self) -> Bool { @values.size == 0 and @requested.room() == 0 }
 
 // It has been offered the positions before this one, and no others.
 internal spec fn Archive.has_reached(self, end: Int) -> Bool {
-  every index, position in @positions { (index < @offered) == (position < end) }
+  @requested.has_reached(end)
+    and every index, position in @positions { (index < @offered) == (position < end) }
 }
 
-// It has values for the chosen positions before this one, even if it has gone back since.
+// It has values for the chosen positions before this one, even if it has gone back since. Only an
+// archive with no requested positions can move, since a table isn't asked while it's being traced.
 internal spec fn Archive.has_kept(self, end: Int) -> Bool {
-  every index, position in @positions { index < @values.size or position >= end }
+  @requested.room() == 0
+    and every index, position in @positions { index < @values.size or position >= end }
 }
 
 // Each value that it has kept is the one at that position in the list.
 internal spec fn Archive.agrees_with(self, values: [T]) -> Bool {
-  every index in 0..@values.size {
+  @requested.agrees_with(values) and every index in 0..@values.size {
     identical(some(@values[index]), values.get(@positions[index]))
   }
 }

@@ -119,7 +119,7 @@ internal inline fn Layout.position<n>(self, cell: [Int; n]) -> Int? {
 // Numbers just the cells of a block, in the same order.
 internal fn Layout.of_block<n>(self, block: Bounds<n>) -> Layout<n> {
   proved require @bounds.has(block.low), @bounds.has(block.high)
-  claim result.bounds == block and result.cell_count == block.volume()
+  claim result.bounds == block and result.order == @order and result.cell_count == block.volume()
   claim never panics
 
   proof pass_within_volume(@bounds, @order, 0)
@@ -275,7 +275,7 @@ inline fn with_coordinate<n>(cell: [Int; n], axis: Size, at: Int) -> [Int; n] {
 internal spec fn Layout.position_of<n>(self, cell: [Int; n]) -> Int { @partial_position(cell, n) }
 
 // The position of the next cell in a walk, or the count of cells once there's none.
-spec fn Layout.turn_of<n>(self, next: [Int; n]?) -> Int {
+internal spec fn Layout.turn_of<n>(self, next: [Int; n]?) -> Int {
   if next is some(cell) { @position_of(cell) } else { @cell_count }
 }
 

@@ -3,7 +3,7 @@
 import ./archive { Archive }
 import ./bounds { Bounds }
 import ./conflict { is_satisfiable }
-import ./layout { lag_is_constant, only_cell_there, position_in_range }
+import ./layout { block_keeps_order, lag_is_constant, only_cell_there, position_in_range }
 import ./plan { Plan, PlanError }
 import ./ring { Ring }
 import ./wanted {
@@ -60,8 +60,9 @@ pub type Table<T: Owned, n> {
   archive: Archive<T>,
   internal readonly wanted: ProofOnly<List<Wanted<n>>>,
 }
-  // What was declared never changes.
-  claim every method { identical(@plan, old @plan) and @wanted == old @wanted }
+  // The plan never changes, and only a request changes what's wanted.
+  claim every method { identical(@plan, old @plan) }
+  claim every method except [ask_for] { @wanted == old @wanted }
   // The archive is for the wanted cells, and no others.
   claim every cell: [Int; n] {
     if @has(cell) {
@@ -203,9 +204,36 @@ pub fn Table.fill<T: Owned, n, E>(edit self, compute: fn(Table<T, n>, [Int; n]) 
 // Makes more cells wanted, from now on. One that has been written must still be readable, or the
 // whole request is refused.
 pub fn Table.ask_for<T: Owned, n>(edit self, parts: [Wanted<n>]) fails WantedError | RequestError {
+  claim if fails { identical(self, old self) }
+  claim if succeeds { @wanted == old @wanted + parts }
+
+  // Nothing else changes.
+  claim identical(@plan, old @plan) and identical(@ring, old @ring) and @next_cell == old @next_cell
+  claim every cell: [Int; n] { identical(@stored(cell), (old self).stored(cell)) }
+  claim @stored_count() == (old self).stored_count()
+
+  // It's refused exactly when it has one of two faults, and the failure names one that it has.
+  spec bounds = (old @plan).layout.bounds
+  claim succeeds
+    == (is_inside(parts, bounds) and every cell: [Int; n] {
+      not (is_wanted(parts, cell) and (old self).is_forgotten(cell))
+    })
+
+  claim (fails :not_in_table(_)) == not is_inside(parts, bounds)
+  claim if fails :not_in_table(named) { is_stray(parts, bounds, named) }
+  claim if fails :already_forgotten(named) {
+    any cell: [Int; n] {
+      cell[..] == named and is_wanted(parts, cell) and @is_forgotten(cell)
+    }
+  }
+
   // The parts are checked before their cells are listed, which may take more memory than there is.
   _ = count_wanted(@plan.layout, parts)
-  for part in parts {
+  for index, part in parts {
+    invariant every cell: [Int; n] {
+      not (is_wanted(parts[..index], cell) and @is_forgotten(cell))
+    }
+
     block = part.as_block(@plan.layout.bounds)
     if block.is_empty() { continue }
     if @first_forgotten(block) is some(cell) { fail RequestError.already_forgotten(copy cell[..]) }
@@ -288,10 +316,32 @@ inline fn Table.write_next<T: Owned, n>(edit self, cell: [Int; n], take value: T
 // The block's cells are visited in the order of writing, and only up to those in the ring.
 fn Table.first_forgotten<T: Owned, n>(self, block: Bounds<n>) -> [Int; n]? {
   proved require @has(block.low), @has(block.high)
+  claim if result is some(cell) {
+    block.has(cell) and @is_forgotten(cell)
+  } else {
+    every cell: [Int; n] { not (block.has(cell) and @is_forgotten(cell)) }
+  }
 
   inner = @plan.layout.of_block(block)
+  prove every cell: [Int; n] {
+    if block.has(cell) { 0 <= inner.position_of(cell) < inner.cell_count }
+  } by {
+    position_in_range(inner, cell)
+  }
+
   var next = inner.first_cell()
   while next is some(cell) {
+    invariant next is none or (next is some(at) and block.has(at))
+    invariant every other: [Int; n] {
+      if block.has(other) and 0 <= inner.position_of(other) < inner.turn_of(next) {
+        not @is_forgotten(other)
+      }
+    }
+
+    decreases inner.cell_count - inner.turn_of(next)
+
+    proof only_cell_there(inner, cell)
+    proof block_keeps_order(@plan.layout, inner, cell)
     position = @plan.layout.position(cell) else panic("a block's cells are in its table")
     if position >= @dropped_count() { return none }
     if @archive.get(position) is none { return cell }
@@ -312,6 +362,10 @@ pub spec fn Table.wants<T: Owned, n>(self, cell: [Int; n]) -> Bool { is_wanted(@
 
 pub spec fn Table.is_written<T: Owned, n>(self, cell: [Int; n]) -> Bool {
   @has(cell) and 0 <= @plan.layout.position_of(cell) < @ring.pushed
+}
+
+pub spec fn Table.is_forgotten<T: Owned, n>(self, cell: [Int; n]) -> Bool {
+  @is_written(cell) and @stored(cell) is none
 }
 
 // How many turns ago the cell was written.

@@ -328,3 +328,67 @@ proof fn same_pass_size<n>(bounds: Bounds<n>, a: [Sweep; n], b: [Sweep; n], leve
 
   if level < n { same_pass_size(bounds, a, b, level + 1) }
 }
+
+// A block's cells are written in the same order as they're numbered by themselves.
+internal proof fn block_keeps_order<n>(layout: Layout<n>, inner: Layout<n>, cell: [Int; n]) {
+  require layout.bounds.has(inner.bounds.low), layout.bounds.has(inner.bounds.high)
+  require inner.order == layout.order, inner.bounds.has(cell)
+  claim every other: [Int; n] {
+    if inner.bounds.has(other) {
+      (inner.position_of(other) < inner.position_of(cell))
+        == (layout.position_of(other) < layout.position_of(cell))
+    }
+  } by {
+    same_order_from(layout, inner, other, cell, 0)
+  }
+}
+
+proof fn same_order_from<n>(
+  layout: Layout<n>,
+  inner: Layout<n>,
+  a: [Int; n],
+  b: [Int; n],
+  level: Size,
+) {
+  require inner.order == layout.order, level <= n
+  require layout.bounds.has(a), layout.bounds.has(b), inner.bounds.has(a), inner.bounds.has(b)
+  require every outer in 0..level { a[layout.order[outer].axis] == b[layout.order[outer].axis] }
+  decreases n - level
+  claim (inner.position_of(a) < inner.position_of(b))
+    == (layout.position_of(a) < layout.position_of(b))
+
+  if level == n {
+    prove every axis in 0..n { a[axis] == b[axis] } by { has_a_level(layout.order, axis) }
+    prove a == b
+  } else if a[layout.order[level].axis] == b[layout.order[level].axis] {
+    same_order_from(layout, inner, a, b, level + 1)
+  } else {
+    first_difference_decides(layout, a, b, level)
+    first_difference_decides(inner, a, b, level)
+  }
+}
+
+// The outermost sweep on which two cells differ decides which comes first.
+proof fn first_difference_decides<n>(layout: Layout<n>, a: [Int; n], b: [Int; n], level: Size) {
+  require level < n, layout.bounds.has(a), layout.bounds.has(b)
+  require every outer in 0..level { a[layout.order[outer].axis] == b[layout.order[outer].axis] }
+  require a[layout.order[level].axis] != b[layout.order[level].axis]
+
+  spec axis = layout.order[level].axis
+  spec steps = if layout.order[level].direction is :ascending {
+    b[axis] - a[axis]
+  } else {
+    a[axis] - b[axis]
+  }
+
+  claim (layout.position_of(a) < layout.position_of(b)) == (steps > 0)
+
+  nearer = with_coordinate(b, axis, a[axis])
+  one_axis(layout, nearer, b, axis)
+  within_a_pass(layout, a, nearer, level + 1)
+  one_more_digit(
+    steps,
+    layout.bounds.high[axis] - layout.bounds.low[axis] + 1,
+    pass_size(layout.bounds, layout.order, level + 1),
+  )
+}
