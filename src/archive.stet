@@ -12,13 +12,14 @@ internal type Archive<T: Owned> {
   // They stay where they are, so that tracing needs just one copy of them.
   offered: Size,
 
-  // The other positions, which were chosen after `new`.
-  requested: Requested<T>,
+  // The other positions, which were chosen after `new`. Most tables have none, and the box saves
+  // each of those about 100 bytes.
+  requested: Box<Requested<T>>?,
 }
   claim @offered <= @values.size <= @positions.size
   claim is_increasing(@positions)
   // No value is kept twice.
-  claim every position in @positions { not @requested.wants(position) }
+  claim every position in @positions { not @is_requested(position) }
 
 internal fn Archive.new(take positions: List<Int>) -> Archive<T> {
   proved require is_increasing(positions)
@@ -29,11 +30,11 @@ internal fn Archive.new(take positions: List<Int>) -> Archive<T> {
   // A list that grew by itself could take twice the memory.
   var values = List<T>()
   values.reserve_exact(positions.size)
-  Archive { positions, values, offered: 0, requested: Requested.new() }
+  Archive { positions, values, offered: 0, requested: none }
 }
 
 // How many values can be read.
-internal fn Archive.size(self) -> Size { @offered + @requested.size() }
+internal fn Archive.size(self) -> Size { @offered + (@requested?.size() else 0) }
 
 // Chooses more positions, when those before `end` have been offered.
 internal fn Archive.choose(edit self, take more: List<Int>, end: Int) {
@@ -47,7 +48,8 @@ internal fn Archive.choose(edit self, take more: List<Int>, end: Int) {
   }
 
   more.retain(position => position >= end and @positions.get(@count_before(position)) != position)
-  @requested.choose(more)
+  if @requested is none { @requested = Box.of(Requested<T>.new()) }
+  if edit @requested is some(requested) { requested.choose(more) }
 }
 
 // Keeps the value if its position was chosen. Each position has to be offered once, in order.
@@ -60,8 +62,14 @@ internal inline fn Archive.offer(edit self, position: Int, take value: T) {
     other == position or identical(@get(other), (old self).get(other))
   }
 
+  claim every whole: List<T> {
+    if (old self).agrees_with(whole) and identical(some(old value), whole.get(position)) {
+      @agrees_with(whole)
+    }
+  }
+
   if @positions.get(@offered) != position {
-    @requested.offer(position, value)
+    if edit @requested is some(requested) { requested.offer(position, value) }
     return
   }
 
@@ -86,11 +94,11 @@ internal fn Archive.move_to(edit self, position: Int) {
 
 internal fn Archive.get(self, position: Int) -> read T? {
   claim (result is not none)
-    == (@positions[..@offered].has(position) or @requested.get(position) is not none)
+    == (@positions[..@offered].has(position) or @requested?.get(position) is not none)
 
   index = @count_before(position)
   if index < @offered and @positions[index] == position { return @values[index] }
-  @requested.get(position)
+  @requested?.get(position)
 }
 
 fn Archive.count_before(self, position: Int) -> Size {
@@ -98,30 +106,34 @@ fn Archive.count_before(self, position: Int) -> Size {
 }
 
 internal spec fn Archive.wants(self, position: Int) -> Bool {
-  @positions.has(position) or @requested.wants(position)
+  @positions.has(position) or @is_requested(position)
+}
+
+spec fn Archive.is_requested(self, position: Int) -> Bool {
+  @requested is some(requested) and requested.wants(position)
 }
 
 // The most values that it will hold, unless more are chosen.
-internal spec fn Archive.room(self) -> Int { @positions.size + @requested.room() }
+internal spec fn Archive.room(self) -> Int { @positions.size + (@requested?.room() else 0) }
 
-internal spec fn Archive.is_blank(self) -> Bool { @values.size == 0 and @requested.room() == 0 }
+internal spec fn Archive.is_blank(self) -> Bool { @values.size == 0 and @requested is none }
 
 // It has been offered the positions before this one, and no others.
 internal spec fn Archive.has_reached(self, end: Int) -> Bool {
-  @requested.has_reached(end)
+  (@requested?.has_reached(end) else true)
     and every index, position in @positions { (index < @offered) == (position < end) }
 }
 
 // It has values for the chosen positions before this one, even if it has gone back since. Only an
 // archive with no requested positions can move, since a table isn't asked while it's being traced.
 internal spec fn Archive.has_kept(self, end: Int) -> Bool {
-  @requested.room() == 0
+  @requested is none
     and every index, position in @positions { index < @values.size or position >= end }
 }
 
 // Each value that it has kept is the one at that position in the list.
 internal spec fn Archive.agrees_with(self, values: [T]) -> Bool {
-  @requested.agrees_with(values) and every index in 0..@values.size {
+  (@requested?.agrees_with(values) else true) and every index in 0..@values.size {
     identical(some(@values[index]), values.get(@positions[index]))
   }
 }

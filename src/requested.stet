@@ -31,7 +31,7 @@ internal fn Requested.choose(edit self, positions: [Int]) {
 }
 
 // Keeps the value if its position was chosen. Each position has to be offered once, in order.
-internal inline fn Requested.offer(edit self, position: Int, take value: T) {
+internal fn Requested.offer(edit self, position: Int, take value: T) {
   proved require @has_reached(position)
   claim @has_reached(position + 1) and @room() == (old self).room()
   claim every other: Int { @wants(other) == (old self).wants(other) }
@@ -40,8 +40,13 @@ internal inline fn Requested.offer(edit self, position: Int, take value: T) {
     other == position or identical(@get(other), (old self).get(other))
   }
 
-  // Most tables never ask for more, and their writes shouldn't pay for a call.
-  if @waiting.is_empty() or not @waiting.swap_remove(position) { return }
+  claim every whole: List<T> {
+    if (old self).agrees_with(whole) and identical(some(old value), whole.get(position)) {
+      @agrees_with(whole)
+    }
+  }
+
+  if not @waiting.swap_remove(position) { return }
 
   // These do nothing unless this is a copy, which has lost the room that `choose` reserved.
   @positions.reserve_exact(@waiting.size + 1)

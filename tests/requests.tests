@@ -137,6 +137,14 @@ test "a table can be asked for values that can't be copied" {
   expect tokens.get([0]).number == 70 and tokens.get([2]).number == 2
 }
 
+test "a requested cell whose value is none isn't taken for a forgotten one" {
+  var scores = Table<Int?, 1>.new(Bounds { low: [0], high: [5] }, [[-1]])
+  scores.ask_for([:cell([1])])
+  scores.fill((_, _) => none)
+  expect scores.get([1]) is none
+  expect scores.get([2]) fails :forgotten(_)
+}
+
 // Writes the rest of a table in which each cell holds its own name. Drawn requests are made on the
 // way, and once it's full. The model is just the parts that have been accepted.
 fn expect_right_requests<n>(
