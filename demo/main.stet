@@ -1,4 +1,4 @@
-// Four calculations that each declare what a cell reads, and leave the rest to the package.
+// Five calculations that each declare what a cell reads, and leave the rest to the package.
 
 import folded { Bounds, Table, Traced }
 
@@ -62,6 +62,23 @@ fn print_binomials() {
   _ = counts.get([5, 2]) catch e { Console.print("  {e}") }
 }
 
+// Counts the paths through a grid, and only finds out on the way which row it wants.
+fn print_first_large_row() {
+  var paths = Table<Int, 2>.new(Bounds { low: [0, 0], high: [1000, 3] }, [[-1, 0], [0, -1]])
+  var found: Int? = none
+  while paths.next_cell is some([i, j]) {
+    count = if i == 0 or j == 0 { 1 } else { paths.get([i - 1, j]) + paths.get([i, j - 1]) }
+    paths.set([i, j], count)
+    if found is none and count > 1000 {
+      paths.ask_for([:row(i)])  // Ask at once, while the row is still in the ring.
+      found = i
+    }
+  }
+
+  row = found else return
+  Console.print("row {row} is the first past 1000: {List.filled_by(4, j => paths.get([row, j]))}")
+}
+
 // Prints one text above the other, with a dash wherever it skips one of the other's letters.
 fn print_alignment(a: Str, b: Str) {
   last = [a.size, b.size]
@@ -107,5 +124,6 @@ fn main() {
   print_edit_distance("table", "forgettable")
   print_longest_palindrome("characteristically")
   print_binomials()
+  print_first_large_row()
   print_alignment("kitten", "sitting")
 }

@@ -15,6 +15,7 @@ test "the demo prints its answers, and how little each table stored" {
       went by axis 0 ascending, then axis 1 descending
       stored 10 of 305 cells
       can't read [5, 2], which has been forgotten
+    row 17 is the first past 1000: [1, 18, 171, 1140]
     kitten-
     sitting
     3 edits
