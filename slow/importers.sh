@@ -26,6 +26,7 @@ fn twice(number: u8) -> Int {
 fn main() {
   first = [0; $axes]
   var numbers = Table<Int, $axes>.new(Bounds { low: first, high: first }, [], [:row(0)])
+  numbers.ask_for([:cell(first)])
   numbers.fill((_, _) => twice(3))
   Console.print("{numbers.get(first)}")
 
