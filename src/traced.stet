@@ -1,6 +1,7 @@
 // Fills a table, and then walks paths back through it by a caller's rule.
 
 import ./bounds { Bounds }
+import ./offsets { Offsets }
 import ./plan { PlanError }
 import ./store { Table, is_whole_table }
 import ./tracer { Step, Tracer, is_step }
@@ -72,17 +73,17 @@ pub fn Traced.new<T: Owned + Copy, n, E>(
     fail TraceError.start_outside(copy stray[..])
   }
 
-  var paths = List<List<[Int; n]>>()
+  var paths = List<List<[Int; n]>>(), declared = Offsets.new(offsets)
   spec plan = tracer.filled.plan
   for start in chosen {
     invariant identical(tracer.filled.plan, plan) and tracer.filled.wanted == wanted
-    invariant tracer.filled.next_cell is none
+    invariant tracer.filled.next_cell is none and declared.listed == offsets
     invariant every path in paths { is_path(bounds, offsets, path) }
     invariant every whole: List<T> {
       if is_whole_table(whole, plan, wanted, compute) { tracer.agrees_with(whole) }
     }
 
-    paths.push(walk(edit tracer, offsets, start, compute, rule))
+    paths.push(walk(edit tracer, edit declared, start, compute, rule))
   }
 
   Traced { filled: tracer.into_table(), paths }
@@ -90,7 +91,7 @@ pub fn Traced.new<T: Owned + Copy, n, E>(
 
 fn walk<T: Owned + Copy, n, E>(
   edit tracer: Tracer<T, n>,
-  offsets: [[Int; n]],
+  edit offsets: Offsets<n>,
   start: [Int; n],
   compute: fn(Table<T, n>, [Int; n]) -> T fails E,
   rule: fn(Step<T, n>, [Int; n]) -> [Int; n]? fails E,
@@ -101,7 +102,8 @@ fn walk<T: Owned + Copy, n, E>(
   var path = List<[Int; n]>(), cell = start
   loop {
     invariant tracer.filled.continues(old tracer.filled) and tracer.filled.next_cell is none
-    invariant is_path(bounds, offsets, path + [cell])
+    invariant offsets.listed == old offsets.listed
+      and is_path(bounds, offsets.listed, path + [cell])
     invariant every whole: List<T> {
       if (old tracer).agrees_with(whole)
           and is_whole_table(whole, tracer.filled.plan, tracer.filled.wanted, compute) {
@@ -113,7 +115,7 @@ fn walk<T: Owned + Copy, n, E>(
     position = tracer.filled.plan.layout.position(cell) else panic("a path stays in its table")
     tracer.recall(position, compute)
     next = ask(tracer.step_at(cell), rule) else return path
-    check_step(tracer.filled.plan.layout.bounds, offsets, cell, next)
+    check_step(tracer.filled.plan.layout.bounds, edit offsets, cell, next)
     cell = next
   }
 }
@@ -126,14 +128,17 @@ fn ask<T: Owned + Copy, n, E>(
   rule(step, step.current)
 }
 
-fn check_step<n>(bounds: Bounds<n>, offsets: [[Int; n]], from: [Int; n], to: [Int; n])
+inline fn check_step<n>(bounds: Bounds<n>, edit offsets: Offsets<n>, from: [Int; n], to: [Int; n])
     fails TraceError {
-  claim succeeds == (bounds.has(to) and is_step(offsets, from, to))
+  claim succeeds == (bounds.has(to) and is_step(offsets.listed, from, to))
+  claim offsets.listed == old offsets.listed
 
   if not bounds.has(to) { fail :step_outside(copy from[..], copy to[..]) }
-  if not offsets.any(offset => every axis in 0..n { i128(from[axis]) + offset[axis] == to[axis] }) {
-    fail :step_undeclared(copy from[..], copy to[..])
-  }
+
+  // Both cells are in a table whose cells an Int can count, so this can't overflow.
+  var offset = to
+  for axis in 0..n { offset[axis] -= from[axis] }
+  if not offsets.has(offset) { fail :step_undeclared(copy from[..], copy to[..]) }
 }
 
 // Its cells are in the table, and each is at one of the offsets from the one before.
