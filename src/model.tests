@@ -154,6 +154,13 @@ pub fn random_shape<n>(edit rng: random.Rng, max_extent: Int) -> Shape<n> {
   Shape { bounds: Bounds { low, high }, offsets }
 }
 
+// The same offsets in another order, and up to forty times each.
+pub fn relisted<n>(edit rng: random.Rng, offsets: [[Int; n]]) -> List<[Int; n]> {
+  var repeated = offsets.flat_map(offset => List.filled(1 + rng.below(40), offset))
+  rng.shuffle(edit repeated)
+  repeated
+}
+
 // Up to three rows, cells and blocks inside the bounds. They may overlap, and a block may be empty.
 pub fn random_wanted<n>(edit rng: random.Rng, bounds: Bounds<n>) -> List<Wanted<n>> {
   var wanted = List<Wanted<n>>()

@@ -1,7 +1,7 @@
 import random
 import ./model {
   Shape, all_orders, down, has_order, least_wait, least_wait_by_digits, longest_wait, random_shape,
-  up,
+  relisted, up,
 }
 
 const wide = Bounds { low: [1, 1], high: [10, 1000] }
@@ -192,6 +192,32 @@ test "offsets that chase each other round eight axes are refused, until any one 
   expect Plan.new(bounds, offsets) fails :no_order(named) and named.size == 8
   offsets.remove(each(0..8))
   expect longest_wait(bounds, Plan.new(bounds, offsets).order(), offsets) is not none
+}
+
+fn expect_same_when_relisted<n>(shape: Shape<n>, edit rng: random.Rng) {
+  offsets = relisted(edit rng, shape.offsets)
+  plan = Plan.new(shape.bounds, shape.offsets) catch :no_order(named) {
+    // A refusal names the same offsets, as often as they're listed and in that order.
+    clashing = offsets.map(offset => copy offset[..]).filter(offset => named.has(offset))
+    expect Plan.new(shape.bounds, offsets) fails :no_order(again) and again == clashing
+    return
+  }
+
+  other = Plan.new(shape.bounds, offsets)
+  expect other.order() == plan.order() and other.ring_size == plan.ring_size
+}
+
+test "how the offsets are listed, and how often, never changes the plan" (seed: u64) {
+  var rng = random.new(seed)
+  expect_same_when_relisted(random_shape<1>(edit rng, 9), edit rng)
+  expect_same_when_relisted(random_shape<2>(edit rng, 6), edit rng)
+  expect_same_when_relisted(random_shape<3>(edit rng, 4), edit rng)
+  expect_same_when_relisted(random_shape<4>(edit rng, 3), edit rng)
+}
+
+test "nor does it with more axes than are searched in full" {
+  var rng = random.new(u64(each(0..6)))
+  expect_same_when_relisted(random_shape<8>(edit rng, 3), edit rng)
 }
 
 fn alignment_plan(letters: Int) -> Plan<2> {

@@ -5,6 +5,7 @@ import random
 import sim
 import ./model {
   Shape, cells_in_order, has_order, is_wanted, moved, random_cell, random_shape, random_wanted,
+  relisted,
 }
 import ./plan { Plan }
 
@@ -102,7 +103,7 @@ fn expect_same_paths<n>(drawn: Shape<n>, edit rng: random.Rng) {
   var calls = List<[Int; n]>(), shown = List<[Int; n]>(), notes = 0
   traced = Traced<Int, n>.new(
     shape.bounds,
-    shape.offsets,
+    if rng.below(2) == 0 { shape.offsets } else { relisted(edit rng, shape.offsets) },
     wanted,
     compute: (done, cell) => {
       calls.push(cell)
