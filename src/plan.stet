@@ -76,9 +76,9 @@ pub fn Plan.new<n>(bounds: Bounds<n>, offsets: [[Int; n]]) -> Plan<n> fails Plan
   claim never panics except ["deep recursion"]
   claim terminates
 
-  reads = offsets.filter(offset => bounds.fits(offset))
+  reads = reads_of(bounds, offsets)
   conflict = find_conflict(reads)
-  if not conflict.is_empty() { fail :no_order(conflict.map(offset => copy offset[..])) }
+  if not conflict.is_empty() { fail :no_order(as_listed(conflict, offsets)) }
 
   layout = best_layout(bounds, reads) else fail :too_many_cells
 
@@ -114,6 +114,23 @@ pub fn Plan.new<n>(bounds: Bounds<n>, offsets: [[Int; n]]) -> Plan<n> fails Plan
   }
 
   Plan { layout, ring_size, offsets: proof_only(offsets) }
+}
+
+// The offsets that have readers. The search tries each against every order, so repeats are dropped,
+// except with one or two axes. Their few orders can take less time to try than a set takes to make.
+fn reads_of<n>(bounds: Bounds<n>, offsets: [[Int; n]]) -> List<[Int; n]> {
+  claim every offset: [Int; n] {
+    result.has(offset) == (offsets.has(offset) and bounds.fits(offset))
+  }
+
+  reads = offsets.filter(offset => bounds.fits(offset))
+  if n <= 2 { reads } else { Set.of(reads).into_list() }
+}
+
+// Some of the offsets, as often as they were declared and in that order.
+fn as_listed<n>(chosen: [[Int; n]], offsets: [[Int; n]]) -> List<List<Int>> {
+  set = Set.of(chosen)
+  offsets.filter(offset => set.has(offset)).map(offset => copy offset[..])
 }
 
 // The nested loops that the cells are written in, from the outermost to the innermost.

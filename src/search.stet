@@ -122,6 +122,8 @@ fn least_lagging<n>(layouts: [Layout<n>], offsets: [[Int; n]]) -> Layout<n> {
     longest_lag_of(result, offsets) <= longest_lag_of(layout, offsets)
   }
 
+  if layouts.size == 1 { return layouts[0] }
+
   lags = layouts.map(layout => longest_lag(layout, offsets))
   layouts[
     lags.find_min_by(lag => lag)
