@@ -63,8 +63,8 @@ fn print_binomials() {
 }
 
 // Counts the paths through a grid, and only finds out on the way which row it wants.
-fn print_first_large_row() {
-  var paths = Table<Int, 2>.new(Bounds { low: [0, 0], high: [1000, 3] }, [[-1, 0], [0, -1]])
+fn print_first_large_row(last: [Int; 2]) {
+  var paths = Table<Int, 2>.new(Bounds { low: [0, 0], high: last }, [[-1, 0], [0, -1]])
   var found: Int? = none
   while paths.next_cell is some([i, j]) {
     count = if i == 0 or j == 0 { 1 } else { paths.get([i - 1, j]) + paths.get([i, j - 1]) }
@@ -76,7 +76,8 @@ fn print_first_large_row() {
   }
 
   row = found else return
-  Console.print("row {row} is the first past 1000: {List.filled_by(4, j => paths.get([row, j]))}")
+  counts = List.filled_by(last[1] + 1, j => paths.get([row, j]))
+  Console.print("row {row} is the first past 1000: {counts}")
 }
 
 // Prints one text above the other, with a dash wherever it skips one of the other's letters.
@@ -124,6 +125,6 @@ fn main() {
   print_edit_distance("table", "forgettable")
   print_longest_palindrome("characteristically")
   print_binomials()
-  print_first_large_row()
+  print_first_large_row([1000, 3])
   print_alignment("kitten", "sitting")
 }

@@ -22,3 +22,22 @@ test "the demo prints its answers, and how little each table stored" {
 
     """
 }
+
+fn first_large_row(last: [Int; 2]) -> Text {
+  var stdout = FakeStdout.new()
+  with Console = edit stdout { print_first_large_row(last) }
+  stdout.out.utf8_lossy()
+}
+
+// README.md has the same program.
+test "the first large row is found in a wide table too" {
+  wide = first_large_row([20, 21])
+  expect wide.starts_with("row 3 is the first past 1000: [1, 4, 10, 20, ")
+  expect wide.ends_with(", 2024]\n")
+
+  flat = first_large_row([3, 1000])
+  expect flat.starts_with("row 1 is the first past 1000: [1, 2, 3, 4, ")
+  expect flat.ends_with(", 1001]\n")
+
+  expect first_large_row([1000, 3]) == "row 17 is the first past 1000: [1, 18, 171, 1140]\n"
+}
