@@ -29,6 +29,7 @@ pub type Direction = layout.Direction
 pub type Sweep = layout.Sweep
 pub type Plan<n> = plan.Plan<n>
 pub type PlanError = plan.PlanError
+pub type RowError = plan.RowError
 pub type Traced<T: Owned + Copy, n> = traced.Traced<T, n>
 pub type Step<T: Owned + Copy, n> = tracer.Step<T, n>
 pub type TraceError = traced.TraceError

@@ -33,6 +33,8 @@ pub fn use_tables(
 pub fn use_plans(five: Request<Int, 5>, six: Request<Int, 6>) {
   _ = Plan.new(five.bounds, five.offsets)
   _ = Plan.new(six.bounds, six.offsets)
+  _ = Plan.by_rows(five.bounds, five.offsets)
+  _ = Plan.by_rows(six.bounds, six.offsets)
 }
 
 fn use_every_call<T: Owned + Copy, n>(request: Request<T, n>) {
@@ -44,6 +46,7 @@ fn use_every_call<T: Owned + Copy, n>(request: Request<T, n>) {
   _ = cells.stored_count()
   _ = cells.plan.wanted_count(request.wanted)
   _ = cells.plan.traced_count()
+  _ = Table<T, n>.by_rows(request.bounds, request.offsets, request.wanted)
   _ = Traced<T, n>.new(
     request.bounds, request.offsets, request.wanted, request.compute, request.starts, request.rule,
   )
@@ -105,6 +108,25 @@ pub fn write_ask_then_read(
   }
 
   cells.get(first.cell)
+}
+
+// In a table from `by_rows`, a row is never refused just before or just after any of its cells is
+// written. A table's plan never changes, so this holds at every turn.
+pub fn ask_for_current_row(edit cells: Table<Text, 4>, write: Write, asks_first: Bool) {
+  proved require cells.plan.goes_by_rows(), cells.next_cell == write.cell
+  claim never fails
+  claim every cell: [Int; 4] {
+    if cell[0] == write.cell[0] { cells.wants(cell) }
+  }
+
+  if not asks_first { cells.set(write.cell, write.value) }
+  prove every cell: [Int; 4] {
+    if cell[0] == write.cell[0] and cells.is_written(cell) {
+      cells.age(cell) <= cells.plan.ring_size
+    }
+  }
+
+  cells.ask_for([:row(write.cell[0])])
 }
 
 // A calculation that only reads at its declared offsets never meets an error. `source` and `offset`

@@ -64,13 +64,13 @@ fn print_binomials() {
 
 // Counts the paths through a grid, and only finds out on the way which row it wants.
 fn print_first_large_row(last: [Int; 2]) {
-  var paths = Table<Int, 2>.new(Bounds { low: [0, 0], high: last }, [[-1, 0], [0, -1]])
+  var paths = Table<Int, 2>.by_rows(Bounds { low: [0, 0], high: last }, [[-1, 0], [0, -1]])
   var found: Int? = none
   while paths.next_cell is some([i, j]) {
     count = if i == 0 or j == 0 { 1 } else { paths.get([i - 1, j]) + paths.get([i, j - 1]) }
     paths.set([i, j], count)
     if found is none and count > 1000 {
-      paths.ask_for([:row(i)])  // Ask at once, while the row is still in the ring.
+      paths.ask_for([:row(i)])  // With `by_rows`, none of this row has been forgotten yet.
       found = i
     }
   }

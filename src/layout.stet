@@ -190,6 +190,23 @@ internal fn Layout.lag<n>(self, offset: [Int; n]) -> Int {
   lag
 }
 
+// How many turns the outermost sweep spends at each of its coordinates, or 1 if there are no cells.
+internal fn Layout.outer_stride<n>(self) -> Int {
+  require n > 0
+  claim result == if @bounds.is_empty() { 1 } else { pass_size(@bounds, @order, 1) }
+  claim 1 <= result <= max(@cell_count, 1)
+  claim never panics
+
+  if @cell_count == 0 { return 1 }
+
+  prove is_laid_out(@bounds, @order, 0, @start, @strides)
+  prove pass_size(@bounds, @order, 1) <= pass_size(@bounds, @order, 0) by {
+    unfold pass_size(@bounds, @order, 0) 1
+  }
+
+  @strides[@order[0].axis].abs()
+}
+
 internal fn Layout.first_cell<n>(self) -> [Int; n]? {
   claim (result is none) == (@cell_count == 0)
   claim if result is some(first) { @bounds.has(first) and @position_of(first) == 0 }
@@ -277,6 +294,23 @@ internal spec fn Layout.position_of<n>(self, cell: [Int; n]) -> Int { @partial_p
 // The position of the next cell in a walk, or the count of cells once there's none.
 internal spec fn Layout.turn_of<n>(self, next: [Int; n]?) -> Int {
   if next is some(cell) { @position_of(cell) } else { @cell_count }
+}
+
+// Each row's cells have consecutive positions, and there are at most so many of them.
+internal spec fn Layout.has_rows_in_runs<n>(self, longest: Int) -> Bool {
+  require n > 0
+
+  every first: [Int; n] {
+    every last: [Int; n] {
+      if @bounds.has(first) and @bounds.has(last) and first[0] == last[0] {
+        @position_of(last) - @position_of(first) < longest and every other: [Int; n] {
+          if @bounds.has(other) and @position_of(first) < @position_of(other) < @position_of(last) {
+            other[0] == first[0]
+          }
+        }
+      }
+    }
+  }
 }
 
 // What the first few coordinates add to a cell's position.

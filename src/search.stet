@@ -8,7 +8,10 @@ import ./conflict {
   balanced_offsets_clash, is_balanced, is_decided, is_satisfiable, is_undecided, one_more_level,
   points_back, satisfies, satisfies_all,
 }
-import ./layout { Layout, Sweep, has_a_level, is_order, plain_order, same_lag, with_sweep }
+import ./layout {
+  Direction, Layout, Sweep, has_a_level, is_order, plain_order, same_lag, same_outer_stride,
+  with_sweep,
+}
 
 // Six axes have 46,080 orders, and each further axis has at least 14 times as many. So in a table
 // with more axes than this, the outer ones are chosen by a rule of thumb.
@@ -23,18 +26,55 @@ internal fn best_layout<n>(bounds: Bounds<n>, offsets: [[Int; n]]) -> Layout<n>?
   claim if result is some(layout) and n <= max_searched_axes {
     every other: Layout<n> {
       if other.bounds == bounds and satisfies_all(other.order, offsets) {
-        longest_lag_of(layout, offsets) <= longest_lag_of(other, offsets)
+        ring_for(layout, offsets, 1) <= ring_for(other, offsets, 1)
       }
     }
   }
 
-  best_completion(bounds, offsets, plain_order<n>(), 0)
+  best_completion(bounds, offsets, 1, plain_order<n>(), 0)
 }
 
-// The best layout whose order begins with the first `level` sweeps of this one.
+// The same, among the orders that have the first axis outermost, for a ring that holds a row.
+internal fn best_row_layout<n>(bounds: Bounds<n>, offsets: [[Int; n]]) -> Layout<n>? {
+  proved require n > 0, is_satisfiable(offsets), every offset in offsets { bounds.fits(offset) }
+  proved require offsets.all(offset => offset[0] <= 0) or offsets.all(offset => offset[0] >= 0)
+  claim (result is none) == (bounds.volume() > Int.max_value())
+  claim if result is some(layout) {
+    works_for(layout, bounds, offsets) and layout.order[0].axis == 0
+  }
+
+  claim if result is some(layout) and n <= max_searched_axes {
+    every other: Layout<n> {
+      if other.bounds == bounds
+          and satisfies_all(other.order, offsets)
+          and other.order[0].axis == 0 {
+        longest_lag_of(layout, offsets) <= ring_for(other, offsets, layout.outer_stride())
+      }
+    }
+  }
+
+  direction: Direction = if offsets.any(offset => offset[0] > 0) { :descending } else { :ascending }
+  order = with_sweep(plain_order<n>(), 0, Sweep { axis: 0, direction })
+  by_rows = try Layout.of(bounds, order)
+  prove every other: Layout<n> {
+    if other.bounds == bounds and satisfies_all(other.order, offsets) and other.order[0].axis == 0 {
+      is_rival(other, bounds, offsets, order, 1)
+    }
+  } by {
+    rival_is_searched(other, bounds, offsets, order, 0)
+  }
+
+  layout = try best_completion(bounds, offsets, by_rows.outer_stride(), order, 1)
+  proof same_outer_stride(layout, by_rows)
+  layout
+}
+
+// The best layout whose order begins with the first `level` sweeps of this one. The ring will have
+// `least_ring` slots anyway, so orders that need no more than that are as good as each other.
 fn best_completion<n>(
   bounds: Bounds<n>,
   offsets: [[Int; n]],
+  least_ring: Int,
   order: [Sweep; n],
   level: Size,
 ) -> Layout<n>? {
@@ -43,10 +83,14 @@ fn best_completion<n>(
   decreases n - level
   claim (result is none) == (bounds.volume() > Int.max_value())
   claim if result is some(layout) { works_for(layout, bounds, offsets) }
+  claim if result is some(layout) {
+    every outer in 0..level { layout.order[outer] == order[outer] }
+  }
+
   claim if result is some(layout) and n - level <= max_searched_axes {
     every other: Layout<n> {
       if is_rival(other, bounds, offsets, order, level) {
-        longest_lag_of(layout, offsets) <= longest_lag_of(other, offsets)
+        ring_for(layout, offsets, least_ring) <= ring_for(other, offsets, least_ring)
       }
     }
   }
@@ -58,7 +102,7 @@ fn best_completion<n>(
     layout = try Layout.of(bounds, order)
     prove every other: Layout<n> {
       if is_rival(other, bounds, offsets, order, n) {
-        longest_lag_of(layout, offsets) <= longest_lag_of(other, offsets)
+        ring_for(layout, offsets, least_ring) <= ring_for(other, offsets, least_ring)
       }
     } by {
       rival_ties(layout, other, offsets)
@@ -90,13 +134,17 @@ fn best_completion<n>(
   for index, sweep in choices {
     invariant layouts.size == index
     invariant index == 0 or bounds.volume() <= Int.max_value()
-    invariant every layout in layouts { works_for(layout, bounds, offsets) }
+    invariant every layout in layouts {
+      works_for(layout, bounds, offsets)
+        and every outer in 0..level { layout.order[outer] == order[outer] }
+    }
+
     invariant if n - level <= max_searched_axes {
       every other: Layout<n> {
         if is_rival(other, bounds, offsets, order, level)
             and choices[..index].has(as_searched(other.order[level], offsets)) {
           any layout in layouts {
-            longest_lag_of(layout, offsets) <= longest_lag_of(other, offsets)
+            ring_for(layout, offsets, least_ring) <= ring_for(other, offsets, least_ring)
           }
         }
       }
@@ -104,14 +152,14 @@ fn best_completion<n>(
 
     longer = with_sweep(order, level, sweep)
     proof still_begins_well(order, longer, level, offsets)
-    layouts.push(try best_completion(bounds, offsets, longer, level + 1))
+    layouts.push(try best_completion(bounds, offsets, least_ring, longer, level + 1))
   }
 
-  least_lagging(layouts, offsets)
+  least_lagging(layouts, offsets, least_ring)
 }
 
-// The first of the layouts whose longest lag is the least.
-fn least_lagging<n>(layouts: [Layout<n>], offsets: [[Int; n]]) -> Layout<n> {
+// The first of the layouts whose ring is the shortest.
+fn least_lagging<n>(layouts: [Layout<n>], offsets: [[Int; n]], least_ring: Int) -> Layout<n> {
   proved require every layout in layouts {
     every offset in offsets { layout.bounds.fits(offset) }
   }
@@ -119,14 +167,14 @@ fn least_lagging<n>(layouts: [Layout<n>], offsets: [[Int; n]]) -> Layout<n> {
   proved require not layouts.is_empty()
   claim layouts.has(result)
   claim every layout in layouts {
-    longest_lag_of(result, offsets) <= longest_lag_of(layout, offsets)
+    ring_for(result, offsets, least_ring) <= ring_for(layout, offsets, least_ring)
   }
 
   if layouts.size == 1 { return layouts[0] }
 
-  lags = layouts.map(layout => longest_lag(layout, offsets))
+  rings = layouts.map(layout => max(longest_lag(layout, offsets), least_ring))
   layouts[
-    lags.find_min_by(lag => lag)
+    rings.find_min_by(ring => ring)
       else panic("offsets with no conflict always leave a sweep to choose")
   ]
 }
@@ -179,6 +227,10 @@ internal spec fn works_for<n>(layout: Layout<n>, bounds: Bounds<n>, offsets: [[I
   layout.bounds == bounds
     and layout.cell_count == bounds.volume()
     and satisfies_all(layout.order, offsets)
+}
+
+internal spec fn ring_for<n>(layout: Layout<n>, offsets: [[Int; n]], least_ring: Int) -> Int {
+  max(longest_lag_of(layout, offsets), least_ring)
 }
 
 internal spec fn longest_lag_of<n>(layout: Layout<n>, offsets: [[Int; n]]) -> Int {

@@ -4,7 +4,7 @@ import ./archive { Archive }
 import ./bounds { Bounds }
 import ./conflict { is_satisfiable }
 import ./layout { block_keeps_order, lag_is_constant, only_cell_there, position_in_range }
-import ./plan { Plan, PlanError }
+import ./plan { Plan, PlanError, RowError, reads_rows_both_ways }
 import ./ring { Ring }
 import ./wanted {
   Wanted, WantedError, count_wanted, is_inside, is_stray, is_wanted, wanted_positions,
@@ -106,7 +106,39 @@ pub fn Table.new<T: Owned, n>(
   claim if fails :too_many_cells { bounds.volume() > Int.max_value() }
   claim if fails :not_in_table(named) { is_stray(wanted, bounds, named) }
 
-  plan = Plan.new(bounds, offsets)
+  Table.with_plan(Plan.new(bounds, offsets), wanted)
+}
+
+// Like `new`, but the table is written a row at a time, and its ring holds at least a whole row. So
+// a row can be asked for until just after its last cell is written.
+pub fn Table.by_rows<T: Owned, n>(
+  bounds: Bounds<n>,
+  offsets: [[Int; n]],
+  wanted: [Wanted<n>] = [],
+) -> Table<T, n> fails PlanError | RowError | WantedError {
+  require n > 0
+  claim if succeeds {
+    result.plan.layout.bounds == bounds
+      and result.plan.offsets == offsets
+      and result.wanted == wanted
+      and result.plan.goes_by_rows()
+      and every cell: [Int; n] { not result.is_written(cell) }
+  }
+
+  // It's refused exactly when `new` would be, or when rows read each other both ways.
+  claim succeeds
+    == (is_satisfiable(offsets.filter(offset => bounds.fits(offset)))
+      and not reads_rows_both_ways(bounds, offsets)
+      and bounds.volume() <= Int.max_value()
+      and is_inside(wanted, bounds))
+
+  Table.with_plan(Plan.by_rows(bounds, offsets), wanted)
+}
+
+fn Table.with_plan<T: Owned, n>(plan: Plan<n>, wanted: [Wanted<n>]) -> Table<T, n>
+    fails WantedError {
+  require n > 0
+
   archive = Archive<T>.new(wanted_positions(plan.layout, wanted))
   Table {
     plan,

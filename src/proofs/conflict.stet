@@ -79,3 +79,13 @@ proof fn none_moves_along<n>(offsets: [[Int; n]], sweep: Sweep) {
   require every offset in offsets { not points_back(sweep, -offset[sweep.axis]) }
   claim every offset in offsets { offset[sweep.axis] == 0 }
 }
+
+// An order that satisfies some offsets satisfies any list that's drawn from them.
+internal proof fn fewer_offsets_are_satisfiable<n>(fewer: [[Int; n]], offsets: [[Int; n]]) {
+  require every offset in fewer { offsets.has(offset) }
+  claim if is_satisfiable(offsets) { is_satisfiable(fewer) }
+
+  prove every order: [Sweep; n] {
+    if satisfies_all(order, offsets) { satisfies_all(order, fewer) }
+  }
+}

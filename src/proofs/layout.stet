@@ -392,3 +392,50 @@ proof fn first_difference_decides<n>(layout: Layout<n>, a: [Int; n], b: [Int; n]
     pass_size(layout.bounds, layout.order, level + 1),
   )
 }
+
+// With the first axis outermost, a row is one pass of the other sweeps.
+internal proof fn rows_are_runs<n>(layout: Layout<n>) {
+  require n > 0, layout.order[0].axis == 0
+  claim layout.has_rows_in_runs(layout.outer_stride())
+
+  prove every a: [Int; n] {
+    every b: [Int; n] {
+      if layout.bounds.has(a) and layout.bounds.has(b) {
+        if a[0] == b[0] {
+          layout.position_of(b) - layout.position_of(a) < layout.outer_stride()
+        } else {
+          (layout.position_of(a) < layout.position_of(b))
+            == ((a[0] < b[0]) == (layout.order[0].direction is :ascending))
+        }
+      }
+    }
+  } by {
+    if a[0] == b[0] {
+      within_a_pass(layout, a, b, 1)
+    } else {
+      first_difference_decides(layout, a, b, 0)
+    }
+  }
+}
+
+// The order of the inner sweeps doesn't change how many cells they visit.
+internal proof fn same_outer_stride<n>(a: Layout<n>, b: Layout<n>) {
+  require n > 0, a.bounds == b.bounds, a.order[0].axis == b.order[0].axis
+  claim a.outer_stride() == b.outer_stride()
+
+  if not a.bounds.is_empty() {
+    pass_within_volume(a.bounds, a.order, 0)
+    pass_within_volume(b.bounds, b.order, 0)
+    axis = a.order[0].axis
+    same_unit(
+      a.bounds.high[axis] - a.bounds.low[axis] + 1,
+      pass_size(a.bounds, a.order, 1),
+      pass_size(b.bounds, b.order, 1),
+    )
+  }
+}
+
+proof fn same_unit(base: Int, unit: Int, other: Int) {
+  require base >= 1, base * unit == base * other
+  claim unit == other
+}
