@@ -248,3 +248,23 @@ test "two long texts are aligned in at most two calls for each cell" {
 
   expect traced.paths[0].size == 5002 and calls <= 50_020_002
 }
+
+// test/short_paths.stet times these paths. Their values make no difference to the count of calls.
+test "short paths from each cell of a row take at most two calls for each cell, from either end" {
+  set_time_limit(120s)
+  var starts = List.filled_by(10_001, j => [10_000, j]), calls = 0
+  if each(false, true) { starts.reverse() }
+  traced = Traced<Int, 2>.new(
+    Bounds { low: [0, 0], high: [10_000, 10_000] },
+    edits,
+    compute: (_, _) => {
+      calls += 1
+      if calls > 200_040_002 { panic("it has worked out more than twice the table") }
+      0
+    },
+    starts: _ => starts,
+    rule: (_, [i, j]) => if i == 9995 or j == 0 { none } else { [i - 1, j - 1] },
+  )
+
+  expect traced.paths.size == 10_001 and traced.paths.sum(path => path.size) == 59_991
+}
