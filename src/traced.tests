@@ -158,6 +158,52 @@ test "the same holds with five and seven axes" {
   expect_same_paths(random_shape<7>(edit rng, 2), edit rng)
 }
 
+// The starts are a drawn run of cells, or some of them, in the order of writing or against it. No
+// path goes back more than half of √(N × R) turns, but it may do so from anywhere in the table.
+fn expect_few_calls<n>(drawn: Shape<n>, edit rng: random.Rng) {
+  shape = with_short_offsets(drawn)
+  if not has_order(shape.bounds, shape.offsets) { return }
+  plan = Plan.new(shape.bounds, shape.offsets)
+  cells = cells_in_order(shape.bounds, plan.order())
+  turns = Map.of_pairs(List.filled_by(cells.size, turn => (cells[turn], turn)))
+  reach = (cells.size * plan.ring_size).isqrt() / 2
+
+  (first, gap) = (rng.below(cells.size), 1 << rng.below(5))
+  var starts = cells[first..=first + rng.below(cells.size - first)].filter(_ => rng.below(gap) == 0)
+  if rng.below(2) == 0 { starts.reverse() }
+
+  var calls = 0, paths = 0
+  _ = Traced<Int, n>.new(
+    shape.bounds,
+    shape.offsets,
+    compute: (_, _) => {
+      calls += 1
+      0
+    },
+    starts: _ => starts,
+    rule: (_, cell) => {
+      earliest = turns[starts[paths]] - reach
+      sources = shape.offsets
+        .map(offset => moved(cell, offset))
+        .filter(to => turns.get(to) is some(turn) and turn >= earliest)
+      if not sources.is_empty() and rng.below(20) != 0 { return sources[rng.below(sources.size)] }
+      paths += 1
+      none
+    },
+  )
+
+  expect calls <= 4 * cells.size
+}
+
+test "any number of short paths with their starts in order take at most four times the table" (
+  seed: u64,
+) {
+  var rng = random.new(seed)
+  expect_few_calls(random_shape<1>(edit rng, 400), edit rng)
+  expect_few_calls(random_shape<2>(edit rng, 40), edit rng)
+  expect_few_calls(random_shape<3>(edit rng, 10), edit rng)
+}
+
 // What a trace asks of the heap for its values, apart from the wanted ones. Each path is one cell,
 // and the starts are far apart, so every segment is recalled.
 fn bytes_for_values(bounds: Bounds<2>, offsets: [[Int; 2]], wanted: [Wanted<2>]) -> Int {
