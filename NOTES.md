@@ -33,7 +33,7 @@
 - A `:no_order` names each clashing offset as often as it was listed, in that order. A `:no_row_order` names the first that reads a lower row, and the first that reads a higher one.
 - A request with several faults is refused for a part outside the table first. Otherwise the failure names the earliest written of the forgotten cells, in the first part that has any.
 - A full table takes requests too, even one that tracing returned. They succeed for the cells that it can still read.
-- Each start is a trace of its own, so ten starts may each work a cell out once more. Paths are walked one after another, and a rule never sees their steps mixed together.
+- Paths are walked one after another in the order of their starts, even where another order would be quicker, and a rule never sees their steps mixed together.
 - Every start is checked before any path is walked, and the failure names the first that's outside the table.
 - A step that's both outside the table and at no declared offset fails for being outside.
 - A rule can also read the ring's worth of cells before the current one, and the last ring's worth of the table. Any other cell of the table that isn't wanted is `:forgotten`, even if it's in memory, so no read depends on an earlier path.

@@ -101,6 +101,17 @@ internal fn Archive.get(self, position: Int) -> read T? {
   @requested?.get(position)
 }
 
+// Like `get`, but it also finds a value that it has gone back past.
+internal fn Archive.get_kept(self, position: Int) -> read T? {
+  claim (result is not none) == @positions[..@values.size].has(position)
+  claim every whole: List<T> {
+    if result is not none and @agrees_with(whole) { identical(result, whole.get(position)) }
+  }
+
+  index = @count_before(position)
+  if index < @values.size and @positions[index] == position { @values[index] } else { none }
+}
+
 fn Archive.count_before(self, position: Int) -> Size {
   @positions.partition_point(chosen => chosen < position)
 }

@@ -12,12 +12,13 @@ internal type Ring<T: Owned> {
   head: Size,
 }
   // It holds the latest values, up to its capacity.
-  claim @capacity >= 1 and @slots.size == min(@pushed, @capacity)
-  claim @head <= @slots.size and (@head == @slots.size or @slots.size == @capacity)
+  claim @capacity >= 1 and @slots.size <= min(@pushed, @capacity)
+  claim min(@slots.size, 1) <= @head <= @slots.size
+    and (@head == @slots.size or @slots.size == @capacity)
 
 internal fn Ring.new(capacity: Int) -> Ring<T> {
   require capacity >= 1
-  claim result.capacity == capacity and result.pushed == 0
+  claim result.capacity == capacity and result.pushed == 0 and result.size() == 0
 
   // A list that grew by itself could take twice the memory.
   var slots = List<T>()
@@ -38,9 +39,17 @@ internal inline fn Ring.get(self, position: Int) -> read T? {
   @slots[if slot < 0 { slot + @slots.size } else { slot }]
 }
 
+internal inline fn Ring.newest(self) -> read T {
+  proved require @size() > 0
+  claim identical(some(result), @get(@pushed - 1))
+
+  @slots[@head - 1]
+}
+
 // Returns the oldest value, if that has to make room.
 internal inline fn Ring.push(edit self, take value: T) -> T? {
   claim @pushed == old @pushed + 1 and @capacity == old @capacity
+  claim @size() == min((old self).size() + 1, @capacity)
   claim identical(@get(old @pushed), some(old value))
   claim identical(result, (old self).get(old @pushed - @capacity))
 
@@ -75,10 +84,10 @@ internal fn Ring.copy_to<T: Owned + Copy>(self, edit saved: List<T>) {
   saved.extend(@slots[..@head])
 }
 
-// Goes to where it was after so many pushes, given what `copy_to` added then.
+// Goes to where it would be after so many pushes, given the latest few of their values.
 internal fn Ring.restore<T: Owned + Copy>(edit self, pushed: Int, saved: [T]) {
-  require saved.size == min(pushed, @capacity)
-  claim @pushed == pushed and @capacity == old @capacity
+  require saved.size <= min(pushed, @capacity)
+  claim @pushed == pushed and @capacity == old @capacity and @size() == saved.size
   claim every position in pushed - saved.size..pushed {
     identical(@get(position), some(saved[position - (pushed - saved.size)]))
   }
@@ -90,7 +99,7 @@ internal fn Ring.restore<T: Owned + Copy>(edit self, pushed: Int, saved: [T]) {
 }
 
 internal spec fn Ring.holds(self, position: Int) -> Bool {
-  0 <= position < @pushed and position >= @pushed - @capacity
+  @pushed - @slots.size <= position < @pushed
 }
 
 // Each value that it holds is the one at that position in the list.

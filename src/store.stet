@@ -72,6 +72,7 @@ pub type Table<T: Owned, n> {
   claim n > 0 and @archive.room() <= wanted_volume(@wanted, @plan.layout.bounds)
   // The ring has been given the cells before the next one, and the archive those that it dropped.
   claim @ring.capacity == @plan.ring_size
+    and @ring.size() == min(@ring.pushed, @ring.capacity)
     and @archive.has_reached(max(0, @ring.pushed - @ring.capacity))
   claim if @next_cell is some(cell) {
     @has(cell) and @plan.layout.position_of(cell) == @ring.pushed
@@ -313,26 +314,54 @@ internal fn Table.restore<T: Owned + Copy, n>(edit self, turn: Int, saved: [T]) 
   @next_cell = @plan.layout.cell_at(turn)
 }
 
-// Works out the next cell, writes it and returns a copy of its value.
+// The value of a wanted cell that left the ring before the table was full, whatever turn the table
+// has gone back to since.
+internal fn Table.kept<T: Owned, n>(self, position: Int) -> read T? {
+  claim every cell: [Int; n] {
+    if @has(cell)
+        and @wants(cell)
+        and @plan.layout.position_of(cell) == position
+        and position < @plan.cell_count() - @plan.ring_size
+        and @has_been_at(@plan.cell_count()) {
+      result is not none
+    }
+  }
+
+  claim every whole: List<T> {
+    if result is not none and @agrees_with(whole) { identical(result, whole.get(position)) }
+  }
+
+  @archive.get_kept(position)
+}
+
+// Works out the next cell, and writes it.
 internal inline fn Table.advance<T: Owned + Copy, n, E>(
   edit self,
   compute: fn(Table<T, n>, [Int; n]) -> T fails E,
-) -> T fails E {
+) fails E {
   proved require @turn() < @plan.cell_count()
   claim @continues(old self)
-  claim if succeeds { @turn() == (old self).turn() + 1 }
+  claim @turn() == (old self).turn() + if succeeds { 1 } else { 0 }
   claim every whole: List<T> {
     if succeeds
         and (old self).agrees_with(whole)
         and is_whole_table(whole, @plan, @wanted, compute) {
-      @agrees_with(whole) and identical(some(result), whole.get(@turn() - 1))
+      @agrees_with(whole)
     }
   }
 
   cell = @next_cell else panic("a table that isn't full has a next cell")
-  value = compute(self, cell)
-  @write_next(cell, value)
-  value
+  @write_next(cell, compute(self, cell))
+}
+
+// The value that was written last.
+internal inline fn Table.newest<T: Owned, n>(self) -> read T {
+  proved require @turn() > 0
+  claim every whole: List<T> {
+    if @agrees_with(whole) { identical(some(result), whole.get(@turn() - 1)) }
+  }
+
+  @ring.newest()
 }
 
 inline fn Table.write_next<T: Owned, n>(edit self, cell: [Int; n], take value: T) {

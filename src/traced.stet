@@ -59,25 +59,25 @@ pub fn Traced.new<T: Owned + Copy, n, E>(
 
   // The rule is shown a step of the declared table, with the values of one that forgot nothing.
   claim before ask<T, n>(step, _) {
-    step.filled.plan.layout.bounds == bounds
-      and step.filled.plan.offsets == offsets
-      and step.filled.wanted == wanted
+    step.cells.plan.layout.bounds == bounds
+      and step.cells.plan.offsets == offsets
+      and step.cells.wanted == wanted
       and every whole: List<T> {
-        if is_whole_table(whole, step.filled.plan, wanted, compute) { step.agrees_with(whole) }
+        if is_whole_table(whole, step.cells.plan, wanted, compute) { step.agrees_with(whole) }
       }
   }
 
   var tracer = Tracer.new(Table<T, n>.new(bounds, offsets, wanted), compute)
-  chosen = starts(tracer.filled)
+  chosen = starts(tracer.cells)
   if chosen.first_where(start => not bounds.has(start)) is some(stray) {
     fail TraceError.start_outside(copy stray[..])
   }
 
   var paths = List<List<[Int; n]>>(), declared = Offsets.new(offsets)
-  spec plan = tracer.filled.plan
+  spec plan = tracer.cells.plan
   for start in chosen {
-    invariant identical(tracer.filled.plan, plan) and tracer.filled.wanted == wanted
-    invariant tracer.filled.next_cell is none and declared.listed == offsets
+    invariant identical(tracer.cells.plan, plan) and tracer.cells.wanted == wanted
+    invariant declared.listed == offsets
     invariant every path in paths { is_path(bounds, offsets, path) }
     invariant every whole: List<T> {
       if is_whole_table(whole, plan, wanted, compute) { tracer.agrees_with(whole) }
@@ -96,26 +96,26 @@ fn walk<T: Owned + Copy, n, E>(
   compute: fn(Table<T, n>, [Int; n]) -> T fails E,
   rule: fn(Step<T, n>, [Int; n]) -> [Int; n]? fails E,
 ) -> List<[Int; n]> fails TraceError | E {
-  proved require tracer.filled.next_cell is none, tracer.filled.has(start)
+  proved require tracer.cells.has(start)
 
-  spec bounds = tracer.filled.plan.layout.bounds
+  spec bounds = tracer.cells.plan.layout.bounds
   var path = List<[Int; n]>(), cell = start
   loop {
-    invariant tracer.filled.continues(old tracer.filled) and tracer.filled.next_cell is none
+    invariant tracer.cells.continues(old tracer.cells)
     invariant offsets.listed == old offsets.listed
       and is_path(bounds, offsets.listed, path + [cell])
     invariant every whole: List<T> {
       if (old tracer).agrees_with(whole)
-          and is_whole_table(whole, tracer.filled.plan, tracer.filled.wanted, compute) {
+          and is_whole_table(whole, tracer.cells.plan, tracer.cells.wanted, compute) {
         tracer.agrees_with(whole)
       }
     }
 
     path.push(cell)
-    position = tracer.filled.plan.layout.position(cell) else panic("a path stays in its table")
+    position = tracer.cells.plan.layout.position(cell) else panic("a path stays in its table")
     tracer.recall(position, compute)
     next = ask(tracer.step_at(cell), rule) else return path
-    check_step(tracer.filled.plan.layout.bounds, edit offsets, cell, next)
+    check_step(tracer.cells.plan.layout.bounds, edit offsets, cell, next)
     cell = next
   }
 }

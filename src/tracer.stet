@@ -1,46 +1,51 @@
 // Recalls the forgotten cells of a full table, by working them out again from a saved ring.
 
 import ./layout { lag_is_constant }
+import ./ring { Ring }
 import ./segments { Segments, saved_ring_is_at }
 import ./store { ReadError, Table, full_at_last_turn, is_part_of, is_whole_table }
 
 internal type Tracer<T: Owned + Copy, n> {
-  // This is full, except while cells are being recalled.
-  pub readonly filled: Table<T, n>,
+  // This has been filled, and then stays at the turn where recalling last stopped. So going on from
+  // there costs nothing but the cells, however long the ring is.
+  pub readonly cells: Table<T, n>,
 
   segments: Segments,
 
   // The ring as it was at the end of each segment, one after another.
   saved: List<T>,
 
-  // The ring that one segment starts from and then its values, from the position `first` on.
-  recalled: List<T>,
-  first: Int,
+  // The latest values up to that turn, with room for a segment and the ring that it starts from.
+  recalled: Ring<T>,
 }
-  // These, the ring and a value that's being worked out stay within the plan's figure.
-  claim @saved.size + @recalled.size + @filled.plan.ring_size + 1 <= @filled.plan.traced_count()
-  claim identical(@segments, @filled.plan.segments())
-  claim @saved.size == @segments.saved_room() and @recalled.size <= @segments.recall_room()
-  claim @first >= 0 and @filled.has_been_at(@filled.plan.cell_count())
+  // These, the ring and a value on its way into one of them stay within the plan's figure.
+  claim @saved.size + @recalled.size() + @cells.plan.ring_size + 1 <= @cells.plan.traced_count()
+  claim identical(@segments, @cells.plan.segments())
+  claim @saved.size == @segments.saved_room()
+    and @recalled.capacity == max(@segments.recall_room(), 1)
+  claim @recalled.pushed == @cells.turn() and @cells.has_been_at(@cells.plan.cell_count())
+  claim @recalled.pushed == @segments.cell_count
+    or @recalled.size() >= min(@recalled.pushed, @segments.ring_size)
 
 // What a rule can read at one step of a path.
 pub type Step<T: Owned + Copy, n> {
-  internal readonly filled: read Table<T, n>,
+  internal readonly cells: read Table<T, n>,
   internal readonly current: [Int; n],
+  position: Int,
+  recalled: read Ring<T>,
 
-  // The current cell's value comes last, after a ring's worth of earlier ones. No more are shown,
-  // since what else has been recalled depends on the earlier paths.
-  recent: [T],
-  first: Int,
+  // The ring of the full table.
+  last_ring: [T],
 }
-  claim @filled.next_cell is none and @filled.has(@current)
-  claim @first == max(@filled.plan.layout.position_of(@current) - @filled.plan.ring_size, 0)
-    and @first + @recent.size == @filled.plan.layout.position_of(@current) + 1
+  claim @cells.has_been_at(@cells.plan.cell_count()) and @cells.has(@current)
+  claim @position == @cells.plan.layout.position_of(@current)
+    and shows_step(@recalled, @position, @cells.plan.ring_size)
+  claim @last_ring.size == min(@cells.plan.cell_count(), @cells.plan.ring_size)
 
 // Returns the value that was written to a cell. The current cell, the table's cells at its offsets
 // and the wanted cells are sure to be readable.
-pub fn Step.get<T: Owned + Copy, n>(self, cell: [Int; n]) -> read T fails ReadError {
-  spec layout = @filled.plan.layout
+pub inline fn Step.get<T: Owned + Copy, n>(self, cell: [Int; n]) -> read T fails ReadError {
+  spec layout = @cells.plan.layout
   claim never panics
   claim every whole: List<T> {
     if succeeds and @agrees_with(whole) {
@@ -48,24 +53,31 @@ pub fn Step.get<T: Owned + Copy, n>(self, cell: [Int; n]) -> read T fails ReadEr
     }
   }
 
-  claim (fails :outside(_)) == not @filled.has(cell)
-  claim if @filled.has(cell) and (cell == @current or @filled.wants(cell)) { succeeds }
-  claim if @filled.has(cell) and is_step(@filled.plan.offsets, @current, cell) { succeeds }
+  claim (fails :outside(_)) == not @cells.has(cell)
+  claim if @cells.has(cell) and (cell == @current or @cells.wants(cell)) { succeeds }
+  claim if @cells.has(cell) and is_step(@cells.plan.offsets, @current, cell) { succeeds }
 
-  prove every offset in @filled.plan.offsets {
-    if @filled.has(cell) and is_moved(@current, offset, cell) {
-      1 <= layout.position_of(@current) - layout.position_of(cell) <= @filled.plan.ring_size
+  prove every offset in @cells.plan.offsets {
+    if @cells.has(cell) and is_moved(@current, offset, cell) {
+      1 <= layout.position_of(@current) - layout.position_of(cell) <= @cells.plan.ring_size
     }
   } by {
     lag_is_constant(layout, @current, offset, cell)
   }
 
-  if @filled.plan.layout.position(cell) is some(position)
-      and @recent.get(position - @first) is some(value) {
-    return value
+  position = @cells.plan.layout.position(cell) else fail :outside(copy cell[..])
+
+  // No more than a ring's worth is shown, since what else has been recalled depends on other paths.
+  if 0 <= @position - position <= @cells.plan.ring_size {
+    return @recalled.get(position) else panic("a step's cells have been recalled")
   }
 
-  @filled.get(cell)
+  if @last_ring.get(position - @last_ring_start()) is some(value) { return value }
+  @cells.kept(position) else fail :forgotten(copy cell[..])
+}
+
+fn Step.last_ring_start<T: Owned + Copy, n>(self) -> Int {
+  @cells.plan.cell_count() - @last_ring.size
 }
 
 // Fills an unwritten table.
@@ -75,7 +87,7 @@ internal fn Tracer.new<T: Owned + Copy, n, E>(
 ) -> Tracer<T, n> fails E {
   proved require cells.is_blank()
   claim if succeeds {
-    result.filled.continues(old cells) and result.filled.next_cell is none
+    result.cells.continues(old cells) and result.cells.next_cell is none
   }
 
   claim every whole: List<T> {
@@ -87,9 +99,10 @@ internal fn Tracer.new<T: Owned + Copy, n, E>(
   segments = cells.plan.segments()
 
   // A list that grew by itself could take twice the memory.
-  var saved = List<T>(), recalled = List<T>()
+  var saved = List<T>()
   saved.reserve_exact(Int.of(segments.saved_room()) else panic("the trace doesn't fit in memory"))
-  recalled.reserve_exact(segments.recall_room())
+  var recalled = Ring<T>.new(max(segments.recall_room(), 1))
+  recalled.restore(segments.cell_count, [])
 
   for segment in 0..segments.count {
     invariant cells.continues(old cells) and cells.turn() == segments.start_of(segment)
@@ -106,7 +119,7 @@ internal fn Tracer.new<T: Owned + Copy, n, E>(
         if is_whole_table(whole, cells.plan, cells.wanted, compute) { cells.agrees_with(whole) }
       }
 
-      _ = cells.advance(compute)
+      cells.advance(compute)
     }
 
     proof saved_ring_is_at(segments, segment)
@@ -115,7 +128,7 @@ internal fn Tracer.new<T: Owned + Copy, n, E>(
 
   prove cells.turn() == cells.plan.cell_count()
   prove cells.next_cell is none by { full_at_last_turn(cells) }
-  Tracer { filled: cells, segments, saved, recalled, first: 0 }
+  Tracer { cells, segments, saved, recalled }
 }
 
 // Makes sure of the values that a step at this position shows. A path only goes to earlier
@@ -125,41 +138,56 @@ internal fn Tracer.recall<T: Owned + Copy, n, E>(
   position: Int,
   compute: fn(Table<T, n>, [Int; n]) -> T fails E,
 ) fails E {
-  proved require @filled.next_cell is none, 0 <= position < @filled.plan.cell_count()
-  claim @filled.continues(old @filled)
-  claim if succeeds { @filled.next_cell is none and @has_recalled(position) }
+  proved require 0 <= position < @cells.plan.cell_count()
+  claim @cells.continues(old @cells)
+  claim if succeeds { @has_recalled(position) }
   claim every whole: List<T> {
     if succeeds
         and (old self).agrees_with(whole)
-        and is_whole_table(whole, @filled.plan, @filled.wanted, compute) {
+        and is_whole_table(whole, @cells.plan, @cells.wanted, compute) {
       @agrees_with(whole)
     }
   }
 
   if @has_recalled(position) { return }
 
-  segment = @segments.segment_of(position)
-  start = @segments.start_of(segment)
-  ring = ring_before(@saved, @segments, segment)
-  @filled.restore(start, ring)
-  @first = start - ring.size
-  @recalled.clear()
-  @recalled.extend(ring)
-  for turn in start..position + 1 {
-    invariant @filled.continues(old @filled) and @filled.turn() == turn
-    invariant @first + @recalled.size == turn
+  if not @is_worth_going_on_to(position) {
+    segment = @segments.segment_of(position)
+    start = @segments.start_of(segment)
+    ring = ring_before(@saved, @segments, segment)
+    @cells.restore(start, ring)
+    @recalled.restore(start, ring)
+  }
+
+  for turn in @recalled.pushed..position + 1 {
+    invariant @cells.continues(old @cells) and @cells.turn() == turn and @recalled.pushed == turn
+    invariant @recalled.capacity == old @recalled.capacity
+    invariant @recalled.size() >= min(turn, @segments.ring_size)
+    invariant if turn > position { shows_step(@recalled, position, @segments.ring_size) }
     invariant every whole: List<T> {
       if (old self).agrees_with(whole)
-          and is_whole_table(whole, @filled.plan, @filled.wanted, compute) {
-        @filled.agrees_with(whole) and is_part_of(@recalled, whole, @first)
+          and is_whole_table(whole, @cells.plan, @cells.wanted, compute) {
+        @cells.agrees_with(whole) and @recalled.agrees_with(whole)
       }
     }
 
-    @recalled.push(@filled.advance(compute))
+    // The copy is made after the write, so that there's never more than one value to spare.
+    @cells.advance(compute)
+    _ = @recalled.push(copy @cells.newest())
   }
+}
 
-  // The wanted cells can only be read from a full table.
-  @filled.restore(@segments.cell_count, ring_before(@saved, @segments, @segments.count))
+// Whether to go on from where recalling stopped, and not from the start of the position's segment.
+//
+// A path that steps back out of a segment leaves it stopped within a ring of that start. Going on
+// from there keeps the cells on both sides, for the next paths that cross. But going a segment's
+// length or more could drop a cell that this path would then have to work out twice.
+fn Tracer.is_worth_going_on_to<T: Owned + Copy, n>(self, position: Int) -> Bool {
+  require 0 <= position < @segments.cell_count
+
+  start = @segments.start_of(@segments.segment_of(position))
+  start - @recalled.pushed <= @segments.ring_size
+    and 0 <= position - @recalled.pushed < @segments.length
 }
 
 // The ring that a segment starts from, which is empty for the first.
@@ -178,40 +206,58 @@ fn ring_before<T: Owned>(saved: [T], segments: Segments, segment: Int) -> [T] {
 }
 
 internal fn Tracer.step_at<T: Owned + Copy, n>(self, cell: [Int; n]) -> Step<T, n> {
-  proved require @filled.next_cell is none
-  proved require @filled.plan.layout.position(cell) is some(at) and @has_recalled(at)
-  claim identical(result.filled, @filled) and result.current == cell
+  proved require @cells.plan.layout.position(cell) is some(at) and @has_recalled(at)
+  claim identical(result.cells, @cells) and result.current == cell
   claim every whole: List<T> {
     if @agrees_with(whole) { result.agrees_with(whole) }
   }
 
-  position = @filled.plan.layout.position(cell) else panic("a path stays in its table")
-  first = max(position - @filled.plan.ring_size, 0)
   Step {
-    filled: @filled,
+    cells: @cells,
     current: cell,
-    recent: @recalled[first - @first..=position - @first],
-    first,
+    position: @cells.plan.layout.position(cell) else panic("a path stays in its table"),
+    recalled: @recalled,
+    last_ring: ring_before(@saved, @segments, @segments.count),
   }
 }
 
-internal fn Tracer.into_table<T: Owned + Copy, n>(take self) -> Table<T, n> { take @filled }
+// Returns the table, full again.
+internal fn Tracer.into_table<T: Owned + Copy, n>(take self) -> Table<T, n> {
+  claim result.continues(old @cells) and result.next_cell is none
+  claim every whole: List<T> {
+    if (old self).agrees_with(whole) { result.agrees_with(whole) }
+  }
+
+  var cells = take @cells
+  cells.restore(@segments.cell_count, ring_before(@saved, @segments, @segments.count))
+  proof full_at_last_turn(cells)
+  cells
+}
 
 fn Tracer.has_recalled<T: Owned + Copy, n>(self, position: Int) -> Bool {
-  @first <= max(position - @filled.plan.ring_size, 0) and position - @first < @recalled.size
+  shows_step(@recalled, position, @segments.ring_size)
+}
+
+// Whether the values include the one at this position, and a ring's worth before it.
+fn shows_step<T: Owned>(recalled: Ring<T>, position: Int, ring_size: Int) -> Bool {
+  require position >= 0, ring_size >= 1
+
+  position < recalled.pushed and recalled.pushed - recalled.size() <= max(position - ring_size, 0)
 }
 
 // The claims above are written in these terms.
 
 // Each value that it can show is the one at its position in the list.
 pub spec fn Step.agrees_with<T: Owned + Copy, n>(self, whole: [T]) -> Bool {
-  @filled.agrees_with(whole) and is_part_of(@recent, whole, @first)
+  @cells.agrees_with(whole)
+    and @recalled.agrees_with(whole)
+    and is_part_of(@last_ring, whole, @last_ring_start())
 }
 
 internal spec fn Tracer.agrees_with<T: Owned + Copy, n>(self, whole: [T]) -> Bool {
-  @filled.agrees_with(whole)
+  @cells.agrees_with(whole)
     and are_rings_of(@saved, whole, @segments)
-    and is_part_of(@recalled, whole, @first)
+    and @recalled.agrees_with(whole)
 }
 
 spec fn are_rings_of<T: Owned>(saved: [T], whole: [T], segments: Segments) -> Bool {

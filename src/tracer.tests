@@ -47,3 +47,16 @@ test "a cell is recalled from the start of its segment, unless it's there alread
 
   expect calls == [50, 51, 52, 40, 41, 0, 1, 2, 3]
 }
+
+test "recalling goes on from where it stopped, even past the end of a segment" {
+  var calls = List<Int>()
+  var tracer = Tracer.new(Table<Int, 1>.new(Bounds { low: [0], high: [99] }, [[-1]]), (_, [i]) => i)
+  for position in [50, 52, 49, 52, 48, 53, 44, 43] {
+    tracer.recall(position, (_, [i]) => {
+      calls.push(i)
+      i
+    })
+  }
+
+  expect calls == [50, 51, 52] + List.filled_by(14, i => 40 + i) + [40, 41, 42, 43]
+}
