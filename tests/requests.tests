@@ -114,6 +114,17 @@ test "a request for a forgotten cell keeps none of its cells" {
     == "can't keep [1, 1], which has been forgotten already"
 }
 
+test "a request that failed isn't taken for one that succeeded" {
+  // Only the wide table's rows are long enough to be remembered.
+  var numbers = Table<Int, 2>.by_rows(Bounds { low: [0, 0], high: [4, 99] }, [[-1, 0], [0, -1]])
+  if each(false, true) { numbers = grid() }
+  expect numbers.ask_for([:row(1), :cell([5, 0])]) fails :not_in_table([5, 0])
+  numbers.fill((_, [i, j]) => i + j)
+  for _ in 0..2 {
+    expect numbers.ask_for([:row(1)]) fails :already_forgotten([1, 0])
+  }
+}
+
 test "a request with both faults is refused for reaching outside" {
   var paths = grid_after([2, 1])
   expect paths.ask_for([:row(0), :row(5)]) fails :not_in_table([5, 0])
@@ -156,6 +167,7 @@ fn expect_right_requests<n>(
   (order, ring_size) = (names.plan.order(), names.plan.ring_size)
   cells = cells_in_order(bounds, order)
   first_turn = cells.find_where(cell => names.next_cell == cell) else cells.size
+  var tried = List<Wanted<n>>()
   for turn in first_turn..=cells.size {
     forgotten = cells[..max(turn - ring_size, 0)].filter(cell => not is_wanted(wanted, cell))
     while rng.below(3) == 0 {
@@ -164,6 +176,10 @@ fn expect_right_requests<n>(
       } else {
         List<Wanted<n>>()
       }
+
+      // This part's request may have succeeded or failed.
+      tried.extend(parts)
+      if rng.below(3) == 0 and rng.choice(tried) is some(again) { parts.push(again) }
 
       // This cell is in the ring, or just past either end of it.
       if cells.get(turn - rng.below(ring_size + 2)) is some(near) { parts.push(:cell(near)) }
@@ -210,6 +226,12 @@ test "at any turn, a request keeps all of its cells or changes nothing" (seed: u
   ask_new_table(random_shape<2>(edit rng, 6), edit rng)
   ask_new_table(random_shape<3>(edit rng, 4), edit rng)
   ask_new_table(random_shape<5>(edit rng, 2), edit rng)
+}
+
+test "the same holds for parts of dozens of cells" {
+  var rng = random.new(u64(each(0..40)))
+  ask_new_table(random_shape<1>(edit rng, 120), edit rng)
+  ask_new_table(random_shape<2>(edit rng, 16), edit rng)
 }
 
 // A calculation can copy the table that it's shown. When a cell is worked out again, that table has
