@@ -9,7 +9,7 @@
 3. The rows and cells that I asked for, at the start or in a request that succeeded, can all be read at the end.
 4. My table is refused if no axis order and directions can satisfy its offsets, and it's never refused for its offsets if some can. If I ask for it by rows, only the orders with the rows outside count.
 5. Every cell gets exactly one turn as the table is filled, and a write that's refused changes nothing.
-6. A table that isn't traced holds no more than its ring and the cells that I asked for. The ring is no longer than the offsets need in the chosen order, or than one row if I asked for it by rows.
+6. A table that isn't traced holds no more values than its ring and the cells that I asked for. The ring is no longer than the offsets need in the chosen order, or than one row if I asked for it by rows.
 7. A trace shows me exactly the values that a table which forgot nothing would, so I get the same path.
 8. At every step, I can read the current cell, the table's cells at its offsets, and my wanted cells.
 9. Tracing never holds more values than the plan told me it would.

@@ -3,6 +3,7 @@
 import ./archive { Archive }
 import ./bounds { Bounds }
 import ./conflict { is_satisfiable }
+import ./granted { Granted, least_remembered_cells }
 import ./layout { block_keeps_order, lag_is_constant, only_cell_there, position_in_range }
 import ./plan { Plan, PlanError, RowError, reads_rows_both_ways }
 import ./ring { Ring }
@@ -58,6 +59,7 @@ pub type Table<T: Owned, n> {
 
   ring: Ring<T>,
   archive: Archive<T>,
+  granted: Granted<n>,
   internal readonly wanted: ProofOnly<List<Wanted<n>>>,
 }
   // The plan never changes, and only a request changes what's wanted.
@@ -67,6 +69,14 @@ pub type Table<T: Owned, n> {
   claim every cell: [Int; n] {
     if @has(cell) {
       @archive.wants(@plan.layout.position_of(cell)) == @wants(cell)
+    }
+  }
+  // A part is only skipped as a repeat if all its cells are wanted.
+  claim every block: Bounds<n> {
+    if @granted.has(block) {
+      every cell: [Int; n] {
+        if block.has(cell) { @wants(cell) }
+      }
     }
   }
   claim n > 0 and @archive.room() <= wanted_volume(@wanted, @plan.layout.bounds)
@@ -146,6 +156,7 @@ fn Table.with_plan<T: Owned, n>(plan: Plan<n>, wanted: [Wanted<n>]) -> Table<T, 
     next_cell: plan.layout.first_cell(),
     ring: Ring.new(plan.ring_size),
     archive,
+    granted: Granted.new(),
     wanted: proof_only(wanted),
   }
 }
@@ -261,10 +272,18 @@ pub fn Table.ask_for<T: Owned, n>(edit self, parts: [Wanted<n>]) fails WantedErr
   }
 
   // The parts are checked before their cells are listed, which may take more memory than there is.
-  _ = count_wanted(@plan.layout, parts)
-  for index, part in parts {
+  count = count_wanted(@plan.layout, parts)
+
+  // Most requests have no repeat, and are spared the copy.
+  var fresh = parts, without_repeats = List<Wanted<n>>()
+  if parts.any(part => @granted.has_part(@plan.layout, part)) {
+    without_repeats = parts.filter(part => not @granted.has_part(@plan.layout, part))
+    fresh = without_repeats
+  }
+
+  for index, part in fresh {
     invariant every cell: [Int; n] {
-      not (is_wanted(parts[..index], cell) and @is_forgotten(cell))
+      not (is_wanted(fresh[..index], cell) and @is_forgotten(cell))
     }
 
     block = part.as_block(@plan.layout.bounds)
@@ -272,7 +291,8 @@ pub fn Table.ask_for<T: Owned, n>(edit self, parts: [Wanted<n>]) fails WantedErr
     if @first_forgotten(block) is some(cell) { fail RequestError.already_forgotten(copy cell[..]) }
   }
 
-  @archive.choose(wanted_positions(@plan.layout, parts), @dropped_count())
+  @archive.choose(wanted_positions(@plan.layout, fresh), @dropped_count())
+  if count >= least_remembered_cells { @granted.add(@plan.layout, fresh) }
   @wanted = proof_only(@wanted + parts)
 }
 

@@ -104,6 +104,7 @@ fn drop_repeats(edit positions: List<Int>) {
   claim is_increasing(positions) and positions.size <= old positions.size
   claim every position: Int { positions.has(position) == (old positions).has(position) }
 
+  if positions.size < 2 { return }
   positions.sort()
   positions.dedup()
 }
