@@ -1,7 +1,7 @@
 # Notes
 
 ## Open questions
-- **What should a request do about a cell that's already forgotten?** The ticket doesn't say. Its value is gone, so accepting it would break rule 3. Here the whole request fails with `:already_forgotten(cell)`. So a row can only be asked for while each of its written cells is still in the ring or already wanted. Keeping just the cells that are left would suit some callers, but would need a call of its own, whose name says that it may lose some.
+None.
 
 ## Rules that must always hold
 1. A read gives me the value that I wrote to that cell, or an error. It never gives another cell's value.
@@ -17,6 +17,7 @@
 11. Asking for more cells never changes the order, the ring, whose turn it is, or any cell's value.
 12. A table that I make by rows is written a row at a time, whatever its shape, and I can ask for a row until just after its last cell is written.
 13. The order in which I list my offsets, and how often I repeat one, never change my order, my ring or my paths.
+14. A request that names a forgotten cell is refused whole.
 
 ## Other rules
 - An offset that's too long to join any two cells doesn't count. It takes no memory and can't get a table refused. So `[-1]` and `[1]` together are accepted for a table of one cell, and refused for a table of two.
