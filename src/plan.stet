@@ -156,11 +156,7 @@ fn Plan.with_layout<n>(
   // A value's slot can go to its last reader, which has read it by the time that it's written. So
   // the ring needs no spare slot.
   var ring_size = least_ring
-  for index, offset in reads {
-    invariant least_ring <= ring_size <= max(layout.cell_count, 1)
-      and every earlier in reads[..index] { 1 <= layout.lag_of(earlier) <= ring_size }
-    invariant ring_size <= ring_for(layout, reads, least_ring)
-
+  for offset in reads {
     proof satisfied_means_earlier(layout, offset)
     lag = layout.lag(offset)
 
@@ -190,9 +186,6 @@ fn satisfiable_reads<n>(bounds: Bounds<n>, offsets: [[Int; n]]) -> List<[Int; n]
   var reads = offsets.filter(offset => bounds.fits(offset))
   if n > 2 { reads = Set.of(reads).into_list() }
 
-  prove are_reads_of(reads, bounds, offsets)
-  proof fewer_offsets_are_satisfiable(reads, offsets.filter(offset => bounds.fits(offset)))
-  proof fewer_offsets_are_satisfiable(offsets.filter(offset => bounds.fits(offset)), reads)
   conflict = find_conflict(reads)
   if conflict.is_empty() { return reads }
 

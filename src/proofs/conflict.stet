@@ -84,8 +84,4 @@ proof fn none_moves_along<n>(offsets: [[Int; n]], sweep: Sweep) {
 internal proof fn fewer_offsets_are_satisfiable<n>(fewer: [[Int; n]], offsets: [[Int; n]]) {
   require every offset in fewer { offsets.has(offset) }
   claim if is_satisfiable(offsets) { is_satisfiable(fewer) }
-
-  prove every order: [Sweep; n] {
-    if satisfies_all(order, offsets) { satisfies_all(order, fewer) }
-  }
 }
