@@ -9,7 +9,7 @@ None.
 3. The rows and cells that I asked for, at the start or in a request that succeeded, can all be read at the end.
 4. My table is refused if no axis order and directions can satisfy its offsets, and it's never refused for its offsets if some can. If I ask for it by rows, only the orders with the rows outside count.
 5. Every cell gets exactly one turn as the table is filled, and a write that's refused changes nothing.
-6. A table that isn't traced holds no more values than its ring and the cells that I asked for. The ring is no longer than the offsets need in the chosen order, or than one row if I asked for it by rows.
+6. A table that isn't traced holds no more than its ring and the cells that I asked for. The ring is no longer than the offsets need in the chosen order, or than one row if I asked for it by rows.
 7. A trace shows me exactly the values that a table which forgot nothing would, so I get the same path.
 8. At every step, I can read the current cell, the table's cells at its offsets, and my wanted cells.
 9. Tracing never holds more values than the plan told me it would.
@@ -33,6 +33,7 @@ None.
 - A table with several faults is refused for its offsets first, then for not being able to go by rows, then for its size, and then for its wanted cells.
 - A `:no_order` names each clashing offset as often as it was listed, in that order. A `:no_row_order` names the first that reads a lower row, and the first that reads a higher one.
 - A request with several faults is refused for a part outside the table first. Otherwise the failure names the earliest written of the forgotten cells, in the first part that has any.
+- Rule 6 comes before cheap repeats. A table that has been asked for more different parts than it has wanted cells forgets the parts, though never the cells, so the next repeat of each takes its full time.
 - A full table takes requests too, even one that tracing returned. They succeed for the cells that it can still read.
 - Paths are walked one after another in the order of their starts, even where another order would be quicker, and a rule never sees their steps mixed together.
 - Every start is checked before any path is walked, and the failure names the first that's outside the table.

@@ -104,6 +104,9 @@ pub fn write_ask_then_read(
     invariant cells.wants(first.cell) and cells.stored(first.cell) == first.value
 
     cells.set(write.cell, write.value) catch _ {}
+
+    // Without this step, the proof needs the longer search.
+    prove cells.wants(first.cell) and cells.stored(first.cell) == first.value
     cells.ask_for(parts) catch _ {}
   }
 

@@ -36,11 +36,18 @@ internal fn Archive.new(take positions: List<Int>) -> Archive<T> {
 // How many values can be read.
 internal fn Archive.size(self) -> Size { @offered + (@requested?.size() else 0) }
 
+// How many positions have been chosen.
+internal fn Archive.chosen_count(self) -> Int {
+  claim result == @room()
+
+  @positions.size + (@requested?.chosen_count() else 0)
+}
+
 // Chooses more positions, when those before `end` have been offered.
 internal fn Archive.choose(edit self, take more: List<Int>, end: Int) {
   proved require @has_reached(end)
   claim @has_reached(end) and @size() == (old self).size()
-  claim @room() <= (old self).room() + old more.size
+  claim (old self).room() <= @room() <= (old self).room() + old more.size
   claim every position: Int { identical(@get(position), (old self).get(position)) }
   claim every position: Int {
     @wants(position)

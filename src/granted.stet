@@ -12,7 +12,7 @@ internal const least_remembered_cells = 32
 internal type Granted<n> { blocks: Box<Set<Bounds<n>>>? }
 
 internal fn Granted.new<n>() -> Granted<n> {
-  claim every block: Bounds<n> { not result.has(block) }
+  claim result.size() == 0 and every block: Bounds<n> { not result.has(block) }
 
   Granted { blocks: none }
 }
@@ -24,8 +24,14 @@ internal inline fn Granted.has_part<n>(self, layout: Layout<n>, part: Wanted<n>)
   @blocks is some(blocks) and blocks.has(part.as_block(layout.bounds))
 }
 
-internal fn Granted.add<n>(edit self, layout: Layout<n>, parts: [Wanted<n>]) {
+// How many parts it remembers.
+internal fn Granted.size<n>(self) -> Size { @blocks?.size else 0 }
+
+// A few cells make up a great many different blocks, so it starts again once it has `limit` of
+// them. A part that's repeated on every turn is then visited just once more.
+internal fn Granted.add<n>(edit self, layout: Layout<n>, parts: [Wanted<n>], limit: Int) {
   proved require n > 0, is_inside(parts, layout.bounds)
+  claim @size() <= max((old self).size(), max(limit, 1))
   claim every block: Bounds<n> {
     if @has(block) {
       (old self).has(block) or any part in parts { part.as_block(layout.bounds) == block }
@@ -36,7 +42,10 @@ internal fn Granted.add<n>(edit self, layout: Layout<n>, parts: [Wanted<n>]) {
     block = part.as_block(layout.bounds)
     if block.is_empty() or layout.of_block(block).cell_count < least_remembered_cells { continue }
     if @blocks is none { @blocks = Box.of(Set<Bounds<n>>()) }
-    if edit @blocks is some(blocks) { blocks.add(block) }
+    if edit @blocks is some(blocks) {
+      if blocks.size >= limit { blocks.clear() }
+      blocks.add(block)
+    }
   }
 }
 

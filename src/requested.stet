@@ -15,10 +15,13 @@ internal fn Requested.new() -> Requested<T> {
 // How many values can be read.
 internal fn Requested.size(self) -> Size { @values.size }
 
+// How many positions have been chosen.
+internal fn Requested.chosen_count(self) -> Int { @positions.size + @waiting.size }
+
 // Chooses positions that haven't been offered yet. They may have been chosen already.
 internal fn Requested.choose(edit self, positions: [Int]) {
   claim identical(@positions, old @positions) and identical(@values, old @values)
-  claim @room() <= (old self).room() + positions.size
+  claim (old self).room() <= @room() <= (old self).room() + positions.size
   claim every position: Int {
     @waiting.has(position) == ((old @waiting).has(position) or positions.has(position))
   }

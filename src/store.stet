@@ -79,6 +79,8 @@ pub type Table<T: Owned, n> {
       }
     }
   }
+  // However many requests there are, it remembers no more parts than it has wanted cells.
+  claim @granted.size() <= max(@archive.room(), 1)
   claim n > 0 and @archive.room() <= wanted_volume(@wanted, @plan.layout.bounds)
   // The ring has been given the cells before the next one, and the archive those that it dropped.
   claim @ring.capacity == @plan.ring_size
@@ -292,7 +294,7 @@ pub fn Table.ask_for<T: Owned, n>(edit self, parts: [Wanted<n>]) fails WantedErr
   }
 
   @archive.choose(wanted_positions(@plan.layout, fresh), @dropped_count())
-  if count >= least_remembered_cells { @granted.add(@plan.layout, fresh) }
+  if count >= least_remembered_cells { @granted.add(@plan.layout, fresh, @archive.chosen_count()) }
   @wanted = proof_only(@wanted + parts)
 }
 

@@ -130,3 +130,16 @@ test "a copy reserves the room of its requested cells again, and no more" {
   expect sim.bytes_allocated(() => numbers.fill((_, [i, j]) => i + j)) == 65 * 8 + 1025 * (8 + 8)
   expect numbers.get([9, 7]) == 16 and asked.stored_count() == 0
 }
+
+test "a table remembers no more parts than it has wanted cells, however many are named" {
+  var numbers = grid(300, 100, [])
+  for low in 1..=60 {
+    for high in low + 40..=100 {
+      numbers.ask_for([:block(Bounds { low: [3, low], high: [3, high] })])
+      expect 1 <= numbers.granted.size() <= 100
+    }
+  }
+
+  numbers.fill((_, [i, j]) => i + j)
+  expect numbers.get([3, 1]) == 4 and numbers.stored_count() == 200
+}
