@@ -27,6 +27,7 @@ fn main() {
   first = [0; $axes]
   var numbers = Table<Int, $axes>.new(Bounds { low: first, high: first }, [], [:row(0)])
   numbers.ask_for([:cell(first)])
+  _ = Table<Int, $axes>.by_rows(Bounds { low: first, high: first }, [])
   numbers.fill((_, _) => twice(3))
   Console.print("{numbers.get(first)}")
 
