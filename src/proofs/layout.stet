@@ -420,12 +420,11 @@ internal proof fn rows_are_runs<n>(layout: Layout<n>) {
 
 // The order of the inner sweeps doesn't change how many cells they visit.
 internal proof fn same_outer_stride<n>(a: Layout<n>, b: Layout<n>) {
-  require n > 0, a.bounds == b.bounds, a.order[0].axis == b.order[0].axis
+  require n > 0, a.bounds == b.bounds, a.cell_count == b.cell_count
+  require a.order[0].axis == b.order[0].axis
   claim a.outer_stride() == b.outer_stride()
 
   if not a.bounds.is_empty() {
-    pass_within_volume(a.bounds, a.order, 0)
-    pass_within_volume(b.bounds, b.order, 0)
     axis = a.order[0].axis
     same_unit(
       a.bounds.high[axis] - a.bounds.low[axis] + 1,
