@@ -194,17 +194,14 @@ internal fn Layout.lag<n>(self, offset: [Int; n]) -> Int {
 internal fn Layout.outer_stride<n>(self) -> Int {
   require n > 0
   claim result == if @bounds.is_empty() { 1 } else { pass_size(@bounds, @order, 1) }
+  claim if @cell_count > 0 { result == @cell_count / @bounds.extent(@order[0].axis) }
   claim 1 <= result <= max(@cell_count, 1)
   claim never panics
 
   if @cell_count == 0 { return 1 }
 
-  prove is_laid_out(@bounds, @order, 0, @start, @strides)
-  prove pass_size(@bounds, @order, 1) <= pass_size(@bounds, @order, 0) by {
-    unfold pass_size(@bounds, @order, 0) 1
-  }
-
-  @strides[@order[0].axis].abs()
+  proof inner_pass(@bounds, @order, 0)
+  Int(@cell_count / @bounds.extent(@order[0].axis))
 }
 
 internal fn Layout.first_cell<n>(self) -> [Int; n]? {

@@ -9,8 +9,7 @@ import ./conflict {
   points_back, satisfies, satisfies_all,
 }
 import ./layout {
-  Direction, Layout, Sweep, has_a_level, is_order, plain_order, same_lag, same_outer_stride,
-  with_sweep,
+  Direction, Layout, Sweep, has_a_level, is_order, plain_order, same_lag, with_sweep,
 }
 
 // Six axes have 46,080 orders, and each further axis has at least 14 times as many. So in a table
@@ -64,9 +63,7 @@ internal fn best_row_layout<n>(bounds: Bounds<n>, offsets: [[Int; n]]) -> Layout
     rival_is_searched(other, bounds, offsets, order, 0)
   }
 
-  layout = try best_completion(bounds, offsets, by_rows.outer_stride(), order, 1)
-  proof same_outer_stride(layout, by_rows)
-  layout
+  best_completion(bounds, offsets, by_rows.outer_stride(), order, 1)
 }
 
 // The best layout whose order begins with the first `level` sweeps of this one. The ring will have

@@ -418,23 +418,12 @@ internal proof fn rows_are_runs<n>(layout: Layout<n>) {
   }
 }
 
-// The order of the inner sweeps doesn't change how many cells they visit.
-internal proof fn same_outer_stride<n>(a: Layout<n>, b: Layout<n>) {
-  require n > 0, a.bounds == b.bounds, a.cell_count == b.cell_count
-  require a.order[0].axis == b.order[0].axis
-  claim a.outer_stride() == b.outer_stride()
+// A pass is a pass of the next sweep for each coordinate. This is for any level, since at a known
+// one the prover multiplies out all the axes, which is slow for an importer's table with 62.
+proof fn inner_pass<n>(bounds: Bounds<n>, order: [Sweep; n], level: Size) {
+  require is_order(order), not bounds.is_empty(), level < n
 
-  if not a.bounds.is_empty() {
-    axis = a.order[0].axis
-    same_unit(
-      a.bounds.high[axis] - a.bounds.low[axis] + 1,
-      pass_size(a.bounds, a.order, 1),
-      pass_size(b.bounds, b.order, 1),
-    )
-  }
-}
-
-proof fn same_unit(base: Int, unit: Int, other: Int) {
-  require base >= 1, base * unit == base * other
-  claim unit == other
+  spec extent = bounds.high[order[level].axis] - bounds.low[order[level].axis] + 1
+  claim pass_size(bounds, order, level + 1) == pass_size(bounds, order, level) / extent
+  claim pass_size(bounds, order, level + 1) <= pass_size(bounds, order, level)
 }
